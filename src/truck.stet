@@ -1,0 +1,50 @@
+// A truck as the scales see it, and the runs and groups that its axles form.
+
+// Weights and distances go up to what a C int holds.
+pub type Pounds = Int where 1 <= it <= 2_147_483_647
+pub type Inches = Int where 1 <= it <= 2_147_483_647
+
+// The axles that are on the ground, from front to back. Leave out one that's raised.
+pub data Truck {
+  weights: List<Pounds>,
+  // From the center of each axle to the center of the next.
+  spacings: List<Inches>,
+} where spacings.size + 1 == weights.size, "a truck needs one more weight than it has spacings"
+
+// Consecutive axles, including both ends. The front axle is 0.
+pub data Run { first: Size, last: Size } where first <= last, "a run can't end before it begins"
+
+// Axles that are close enough to count as one unit, such as a tandem, or an axle that stands alone.
+pub data Group { axles: Run, weight: Int }
+
+pub fn Run.size(self) -> Int { @last - @first + 1 }
+
+pub fn Truck.has(self, run: Run) -> Bool { run.last < @weights.size }
+
+pub fn Truck.total_weight(self) -> Int { @weights.sum() }
+
+pub fn Truck.weight_on(self, run: Run) -> Int {
+  require @has(run)
+
+  @weights[run.first..run.last + 1].sum()
+}
+
+// Returns the distance from a run's first axle to its last.
+pub fn Truck.span(self, run: Run) -> Int {
+  require @has(run)
+
+  @spacings[run.first..run.last].sum()
+}
+
+// Splits the axles wherever two neighbors are more than `group_spacing` apart.
+pub fn Truck.groups(self, group_spacing: Inches) -> List<Group> {
+  var groups = List<Group>(), first = 0
+  for last in 0..@weights.size {
+    if last < @spacings.size and @spacings[last] <= group_spacing { continue }
+    axles = Run { first, last }
+    groups.push(Group { axles, weight: @weight_on(axles) })
+    first = last + 1
+  }
+
+  groups
+}
