@@ -48,3 +48,26 @@ pub fn Truck.groups(self, group_spacing: Inches) -> List<Group> {
 
   groups
 }
+
+pub fn Truck.is_in_one_group(self, run: Run, group_spacing: Inches) -> Bool {
+  require @has(run)
+
+  @spacings[run.first..run.last].all(spacing => spacing <= group_spacing)
+}
+
+// Returns whether a run is exactly two whole groups of two axles each.
+pub fn Truck.is_two_tandems(self, run: Run, group_spacing: Inches) -> Bool {
+  require @has(run)
+
+  run.size() == 4
+    and @is_whole_group(Run { first: run.first, last: run.first + 1 }, group_spacing)
+    and @is_whole_group(Run { first: run.first + 2, last: run.last }, group_spacing)
+}
+
+fn Truck.is_whole_group(self, run: Run, group_spacing: Inches) -> Bool {
+  require @has(run)
+
+  @is_in_one_group(run, group_spacing)
+    and (run.first == 0 or @spacings[run.first - 1] > group_spacing)
+    and (run.last == @spacings.size or @spacings[run.last] > group_spacing)
+}

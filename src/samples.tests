@@ -1,0 +1,37 @@
+// Trucks and tables that several modules' tests share.
+
+import ./limits { Limits, Row, TandemException }
+import ./truck { Pounds, Run, Truck }
+
+pub fn run(first: Size, last: Size) -> Run { Run { first, last } }
+
+pub fn row(axle_count: Int, min_span: Int, pounds: Pounds) -> Row {
+  Row { axle_count, min_span, pounds }
+}
+
+// A tractor with a steer axle and a tandem, pulling a trailer with a tandem.
+pub fn semi(weights: [Pounds]) -> Truck { Truck { weights, spacings: [200, 52, 400, 48] } }
+
+// The US Interstate limits, for up to nine axles.
+pub fn federal() -> Limits {
+  var bridge_table = List<Row>()
+  for axle_count in 2..=9 {
+    if axle_count > 2 { bridge_table.push(row(axle_count, 0, 34_000)) }
+    for feet in 8..=100 {
+      // This is the bridge formula, to the nearest 500 pounds with halves rounded down.
+      units =
+        (2 * feet * axle_count + axle_count - 2) / (2 * (axle_count - 1)) + 12 * axle_count + 36
+      bridge_table.push(row(axle_count, max(feet * 12, 97), 500 * units))
+    }
+  }
+
+  Limits {
+    steer_axle: 20_000,
+    axle: 20_000,
+    group_spacing: 96,
+    group_table: [row(2, 0, 20_000), row(2, 41, 34_000)],
+    bridge_table,
+    two_tandems: TandemException { min_span: 432, pounds: 68_000 },
+    gross: 80_000,
+  }
+}
