@@ -9,7 +9,7 @@ pub type LimitKind = steer_axle | axle | group | bridge | gross
 // A run of this many axles may carry `pounds` if it spans at least `min_span` inches, unless a row
 // with a longer `min_span` also fits it. Rows may be in any order.
 pub data Row { axle_count: Int, min_span: Int, pounds: Pounds }
-  where axle_count >= 2 and min_span >= 0, "a row needs two or more axles, and a span of 0 or more"
+  where axle_count >= 2 and min_span >= 0
 
 // Raises the bridge limit to `pounds` for two tandems in a row that span at least `min_span`.
 pub data TandemException { min_span: Inches, pounds: Pounds }

@@ -9,10 +9,10 @@ pub data Truck {
   weights: List<Pounds>,
   // From the center of each axle to the center of the next.
   spacings: List<Inches>,
-} where spacings.size + 1 == weights.size, "a truck needs one more weight than it has spacings"
+} where spacings.size + 1 == weights.size
 
 // Consecutive axles, including both ends. The front axle is 0.
-pub data Run { first: Size, last: Size } where first <= last, "a run can't end before it begins"
+pub data Run { first: Size, last: Size } where first <= last
 
 // Axles that are close enough to count as one unit, such as a tandem, or an axle that stands alone.
 pub data Group { axles: Run, weight: Int }

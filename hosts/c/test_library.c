@@ -1,0 +1,88 @@
+// Tests the library through its C header.
+#include <stdio.h>
+#include <stdlib.h>
+#include <string.h>
+#include "axles.h"
+#include "federal.h"
+
+#define EXPECT(condition) expect(condition, #condition, __LINE__)
+
+static void expect(bool is_true, const char *condition, int line) {
+  if (is_true) return;
+  fprintf(stderr, "test_library.c:%d: failed: %s\n", line, condition);
+  exit(1);
+}
+
+static axles_Limits limits;
+
+static axles_Truck semi(int64_t weights[5]) {
+  static int64_t spacings[] = {200, 52, 400, 48};
+  return (axles_Truck){.weights = {.data = weights, .size = 5}, .spacings = {.data = spacings, .size = 4}};
+}
+
+static axles_Verdict judge(axles_Truck truck) {
+  axles_VerdictOrProblem answer = axles_judge(&truck, &limits);
+  EXPECT(answer.kind == axles_VerdictOrProblem_ok);
+  return answer.ok;
+}
+
+// Returns whether the call is stopped before it begins, for a reason that has these words in it.
+static bool is_rejected(axles_Truck truck, const char *words) {
+  axles_Heap heap = {0};
+  axles_VerdictOrProblem answer;
+  axles_TryStatus status = axles_try_judge(&heap, &truck, &limits, &answer);
+  axles_free_heap(&heap);
+  return status != axles_RETURNED && strstr(axles_stopped(), words);
+}
+
+static void test_legal_truck(void) {
+  axles_Verdict verdict = judge(semi((int64_t[]){12000, 17000, 17000, 17000, 17000}));
+  EXPECT(verdict.total_weight == 80000 && verdict.groups.size == 3 && verdict.excesses.size == 0);
+  axles_drop_Verdict(&verdict);
+}
+
+static void test_excess(void) {
+  axles_Verdict verdict = judge(semi((int64_t[]){12000, 15000, 15000, 18000, 17000}));
+  EXPECT(verdict.excesses.size == 1);
+  axles_Excess excess = verdict.excesses.data[0];
+  EXPECT(excess.axles.first == 3 && excess.axles.last == 4);
+  EXPECT(excess.limit.kind == axles_LimitKind_group && excess.limit.pounds == 34000);
+  EXPECT(excess.weight == 35000 && excess.pounds_over == 1000);
+  axles_drop_Verdict(&verdict);
+}
+
+static void test_missing_table(void) {
+  axles_Truck truck = semi((int64_t[]){1, 1, 1, 1, 1});
+  axles_Limits without_bridge = limits;
+  without_bridge.bridge_table = (axles_RowList){0};
+  axles_VerdictOrProblem answer = axles_judge(&truck, &without_bridge);
+  EXPECT(answer.kind == axles_VerdictOrProblem_failed && answer.failed.kind == axles_Problem_not_covered);
+  EXPECT(answer.failed.not_covered.first == 0 && answer.failed.not_covered.last == 1);
+}
+
+static void test_bad_readings(void) {
+  EXPECT(is_rejected(semi((int64_t[]){12000, 0, 1, 1, 1}), "Pounds"));
+  EXPECT(is_rejected(semi((int64_t[]){12000, -20, 1, 1, 1}), "Pounds"));
+  EXPECT(is_rejected(semi((int64_t[]){12000, INT64_MAX, 1, 1, 1}), "Pounds"));
+  EXPECT(is_rejected((axles_Truck){0}, "Truck"));
+
+  axles_Truck truck = semi((int64_t[]){1, 1, 1, 1, 1});
+  truck.spacings.size = 3;
+  EXPECT(is_rejected(truck, "Truck"));
+}
+
+static void test_bad_table(void) {
+  axles_Row *row = &limits.bridge_table.data[5];
+  row->min_span = -row->min_span;
+  EXPECT(is_rejected(semi((int64_t[]){1, 1, 1, 1, 1}), "Row"));
+  row->min_span = -row->min_span;
+}
+
+int main(void) {
+  limits = federal_limits();
+  test_legal_truck();
+  test_excess();
+  test_missing_table();
+  test_bad_readings();
+  test_bad_table();
+}

@@ -1,0 +1,58 @@
+// Checks every run of a truck's axles against the limit that governs it.
+
+import ./limits { LimitKind, Limits }
+import ./truck { Pounds, Run, Truck }
+
+// The lowest of the limits on a run.
+pub data Limit { kind: LimitKind, pounds: Pounds }
+
+// A run that carries more than its governing limit.
+pub data Excess { axles: Run, weight: Int, limit: Limit, pounds_over: Int }
+
+// The tables have no limit for this run, apart from the gross limit.
+pub data NotCovered { axles: Run }
+
+// One run's limit. It depends on the spacings, and not on the weights.
+pub data Check { axles: Run, limit: Limit }
+
+// Returns each run that's overweight, in order of first axle and then of last.
+pub fn find_excesses(truck: Truck, limits: Limits) -> List<Excess> fails NotCovered {
+  var excesses = List<Excess>()
+  for check in list_checks(truck, limits) {
+    weight = truck.weight_on(check.axles)
+    if weight <= check.limit.pounds { continue }
+    pounds_over = weight - check.limit.pounds
+    excesses.push(Excess { axles: check.axles, weight, limit: check.limit, pounds_over })
+  }
+
+  excesses
+}
+
+pub fn list_checks(truck: Truck, limits: Limits) -> List<Check> fails NotCovered {
+  var checks = List<Check>()
+  for first in 0..truck.weights.size {
+    for last in first..truck.weights.size {
+      axles = Run { first, last }
+      limit = governing_limit(truck, axles, limits) else fail NotCovered { axles }
+      checks.push(Check { axles, limit })
+    }
+  }
+
+  checks
+}
+
+// Returns none if the tables don't cover the run. The gross limit isn't enough, since a bridge
+// table that lacks the truck's axle count would then pass it unchecked.
+fn governing_limit(truck: Truck, run: Run, limits: Limits) -> Limit? {
+  require truck.has(run)
+
+  var lowest: Limit? = none, is_covered = false
+  for kind in LimitKind.all {
+    pounds = limits.on(truck, run, kind) else continue
+    if kind != :gross { is_covered = true }
+    if lowest is some(other) and other.pounds <= pounds { continue }
+    lowest = Limit { kind, pounds }
+  }
+
+  if is_covered { lowest } else { none }
+}

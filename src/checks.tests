@@ -1,0 +1,60 @@
+import ./samples { federal, run, semi }
+
+fn describe(truck: Truck, limits: Limits = federal()) -> Text {
+  lines = find_excesses(truck, limits).map(excess => {
+    Excess { axles, limit, pounds_over, .. } = excess
+    "{axles.first}-{axles.last} {pounds_over} over {limit.kind} {limit.pounds}"
+  })
+
+  lines.join(", ")
+}
+
+test "a semi that's exactly at every limit passes" {
+  expect describe(semi([12_000, 17_000, 17_000, 17_000, 17_000])) == ""
+}
+
+test "one pound over is an excess" {
+  expect find_excesses(semi([11_000, 17_000, 17_000, 17_001, 17_000]), federal()) == [
+    Excess {
+      axles: run(3, 4),
+      weight: 34_001,
+      limit: Limit { kind: :group, pounds: 34_000 },
+      pounds_over: 1,
+    },
+  ]
+}
+
+test "a short truck can pass its gross, axle and group limits, and still overload a bridge" {
+  dump_truck = Truck { weights: [18_000, 17_000, 17_000], spacings: [150, 54] }
+  expect describe(dump_truck) == "0-2 3500 over bridge 48500"
+}
+
+test "a run that cuts across groups is checked too" {
+  truck = Truck { weights: [10_000, 10_000, 19_500, 19_500, 10_000], spacings: [400, 90, 97, 90] }
+  expect describe(truck)
+    == "1-3 2000 over bridge 47000, 1-4 1500 over bridge 57500, "
+      + "2-3 1000 over bridge 38000, 2-4 2000 over bridge 47000"
+}
+
+test "the front axle has its own limit" {
+  limits = Limits { ..federal(), steer_axle: 12_000 }
+  truck = Truck { weights: [13_000, 20_500], spacings: [200] }
+  expect describe(truck, limits) == "0-0 1000 over steer_axle 12000, 1-1 500 over axle 20000"
+}
+
+test "a run that breaks two limits is stated once, against the lower" {
+  truck = semi([20_000, 15_500, 15_500, 17_000, 17_000])
+  expect describe(truck) == "0-4 5000 over gross 80000"
+  expect describe(truck, Limits { ..federal(), gross: 90_000 }) == "0-4 1000 over bridge 84000"
+  expect describe(truck, Limits { ..federal(), gross: 84_000 }) == "0-4 1000 over bridge 84000"
+}
+
+test "a truck that the tables don't cover isn't passed" {
+  truck = Truck { weights: List.filled(10, 100), spacings: List.filled(9, 100) }
+  expect describe(truck) fails NotCovered { axles: Run { first: 0, last: 9 } }
+}
+
+test "the heaviest axles are added exactly" {
+  truck = Truck { weights: [2_147_483_647, 2_147_483_647], spacings: [2_147_483_647] }
+  expect find_excesses(truck, federal())[1].pounds_over == 4_294_887_294
+}
