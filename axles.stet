@@ -2,6 +2,7 @@
 
 import ./src/checks { Excess, NotCovered, find_excesses }
 import ./src/limits { Limits, find_conflict }
+import ./src/permits { Allowance }
 import ./src/truck { Group, Run, Truck }
 
 pub data Verdict {
@@ -20,11 +21,11 @@ pub type Problem =
   | group_row_conflicts(Size)
   | bridge_row_conflicts(Size)
 
-// Checks every run of a truck's axles.
-export fn judge(truck: Truck, limits: Limits) -> Verdict fails Problem {
+// Checks every run of a truck's axles. For a truck with no permit, pass an empty one.
+export fn judge(truck: Truck, limits: Limits, permit: [Allowance]) -> Verdict fails Problem {
   if find_conflict(limits.group_table) is some(at) { fail :group_row_conflicts(at) }
   if find_conflict(limits.bridge_table) is some(at) { fail :bridge_row_conflicts(at) }
-  excesses = find_excesses(truck, limits) catch e { fail :not_covered(e.axles) }
+  excesses = find_excesses(truck, limits, permit) catch e { fail :not_covered(e.axles) }
   Verdict {
     total_weight: truck.total_weight(),
     groups: truck.groups(limits.group_spacing),

@@ -1,10 +1,11 @@
 // Checks every run of a truck's axles against the limit that governs it.
 
 import ./limits { LimitKind, Limits }
+import ./permits { Allowance, relax }
 import ./truck { Pounds, Run, Truck }
 
-// The lowest of the limits on a run.
-pub data Limit { kind: LimitKind, pounds: Pounds }
+// The lowest of the limits on a run, once the permit has raised those that it names.
+pub data Limit { kind: LimitKind, pounds: Pounds, is_from_permit: Bool }
 
 // A run that carries more than its governing limit.
 pub data Excess { axles: Run, weight: Int, limit: Limit, pounds_over: Int }
@@ -16,9 +17,10 @@ pub data NotCovered { axles: Run }
 pub data Check { axles: Run, limit: Limit }
 
 // Returns each run that's overweight, in order of first axle and then of last.
-pub fn find_excesses(truck: Truck, limits: Limits) -> List<Excess> fails NotCovered {
+pub fn find_excesses(truck: Truck, limits: Limits, permit: [Allowance]) -> List<Excess>
+    fails NotCovered {
   var excesses = List<Excess>()
-  for check in list_checks(truck, limits) {
+  for check in list_checks(truck, limits, permit) {
     weight = truck.weight_on(check.axles)
     if weight <= check.limit.pounds { continue }
     pounds_over = weight - check.limit.pounds
@@ -28,12 +30,13 @@ pub fn find_excesses(truck: Truck, limits: Limits) -> List<Excess> fails NotCove
   excesses
 }
 
-pub fn list_checks(truck: Truck, limits: Limits) -> List<Check> fails NotCovered {
+pub fn list_checks(truck: Truck, limits: Limits, permit: [Allowance]) -> List<Check>
+    fails NotCovered {
   var checks = List<Check>()
   for first in 0..truck.weights.size {
     for last in first..truck.weights.size {
       axles = Run { first, last }
-      limit = governing_limit(truck, axles, limits) else fail NotCovered { axles }
+      limit = governing_limit(truck, axles, limits, permit) else fail NotCovered { axles }
       checks.push(Check { axles, limit })
     }
   }
@@ -43,15 +46,16 @@ pub fn list_checks(truck: Truck, limits: Limits) -> List<Check> fails NotCovered
 
 // Returns none if the tables don't cover the run. The gross limit isn't enough, since a bridge
 // table that lacks the truck's axle count would then pass it unchecked.
-fn governing_limit(truck: Truck, run: Run, limits: Limits) -> Limit? {
+fn governing_limit(truck: Truck, run: Run, limits: Limits, permit: [Allowance]) -> Limit? {
   require truck.has(run)
 
   var lowest: Limit? = none, is_covered = false
   for kind in LimitKind.all {
-    pounds = limits.on(truck, run, kind) else continue
+    local = limits.on(truck, run, kind) else continue
+    pounds = relax(local, kind, run, permit)
     if kind != :gross { is_covered = true }
     if lowest is some(other) and other.pounds <= pounds { continue }
-    lowest = Limit { kind, pounds }
+    lowest = Limit { kind, pounds, is_from_permit: pounds > local }
   }
 
   if is_covered { lowest } else { none }

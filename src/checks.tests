@@ -1,7 +1,7 @@
-import ./samples { federal, run, semi }
+import ./samples { allow, federal, run, semi }
 
-fn describe(truck: Truck, limits: Limits = federal()) -> Text {
-  lines = find_excesses(truck, limits).map(excess => {
+fn describe(truck: Truck, limits: Limits = federal(), permit: [Allowance] = []) -> Text {
+  lines = find_excesses(truck, limits, permit).map(excess => {
     Excess { axles, limit, pounds_over, .. } = excess
     "{axles.first}-{axles.last} {pounds_over} over {limit.kind} {limit.pounds}"
   })
@@ -14,11 +14,11 @@ test "a semi that's exactly at every limit passes" {
 }
 
 test "one pound over is an excess" {
-  expect find_excesses(semi([11_000, 17_000, 17_000, 17_001, 17_000]), federal()) == [
+  expect find_excesses(semi([11_000, 17_000, 17_000, 17_001, 17_000]), federal(), []) == [
     Excess {
       axles: run(3, 4),
       weight: 34_001,
-      limit: Limit { kind: :group, pounds: 34_000 },
+      limit: Limit { kind: :group, pounds: 34_000, is_from_permit: false },
       pounds_over: 1,
     },
   ]
@@ -56,5 +56,31 @@ test "a truck that the tables don't cover isn't passed" {
 
 test "the heaviest axles are added exactly" {
   truck = Truck { weights: [2_147_483_647, 2_147_483_647], spacings: [2_147_483_647] }
-  expect find_excesses(truck, federal())[1].pounds_over == 4_294_887_294
+  expect find_excesses(truck, federal(), [])[1].pounds_over == 4_294_887_294
+}
+
+test "a gross permit leaves the bridge and group limits in force" {
+  truck = semi([12_000, 17_000, 17_000, 20_000, 20_000])
+  var permit: List<Allowance> = [allow(:gross, 90_000)]
+  expect describe(truck, permit: permit)
+    == "0-4 2000 over bridge 84000, 1-4 4500 over bridge 69500, 3-4 6000 over group 34000"
+
+  permit.push(allow(:bridge, 90_000, :axle_count(5)))
+  permit.push(allow(:bridge, 74_000, :only(run(1, 4))))
+  expect describe(truck, permit: permit) == "3-4 6000 over group 34000"
+
+  permit.push(allow(:group, 40_000))
+  expect describe(truck, permit: permit) == ""
+}
+
+test "an excess over a permit is measured from the permit's figure" {
+  truck = semi([10_000, 15_000, 15_000, 19_000, 19_000])
+  [excess] = find_excesses(truck, federal(), [allow(:group, 36_000)]) else panic("one excess")
+  expect excess.limit == Limit { kind: :group, pounds: 36_000, is_from_permit: true }
+  expect excess.pounds_over == 2000
+}
+
+test "a permit doesn't stand in for a missing table" {
+  limits = Limits { ..federal(), bridge_table: [] }
+  expect describe(semi([1, 1, 1, 1, 1]), limits, [allow(:bridge, 90_000)]) fails NotCovered { .. }
 }

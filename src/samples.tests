@@ -1,12 +1,17 @@
 // Trucks and tables that several modules' tests share.
 
-import ./limits { Limits, Row, TandemException }
+import ./limits { LimitKind, Limits, Row, TandemException }
+import ./permits { Allowance, Scope }
 import ./truck { Pounds, Run, Truck }
 
 pub fn run(first: Size, last: Size) -> Run { Run { first, last } }
 
 pub fn row(axle_count: Int, min_span: Int, pounds: Pounds) -> Row {
   Row { axle_count, min_span, pounds }
+}
+
+pub fn allow(kind: LimitKind, pounds: Pounds, scope: Scope = :every_run) -> Allowance {
+  Allowance { kind, scope, pounds }
 }
 
 // A tractor with a steer axle and a tandem, pulling a trailer with a tandem.

@@ -14,14 +14,15 @@ static void expect(bool is_true, const char *condition, int line) {
 }
 
 static axles_Limits limits;
+static const axles_AllowanceSlice no_permit = {0};
 
 static axles_Truck semi(int64_t weights[5]) {
   static int64_t spacings[] = {200, 52, 400, 48};
   return (axles_Truck){.weights = {.data = weights, .size = 5}, .spacings = {.data = spacings, .size = 4}};
 }
 
-static axles_Verdict judge(axles_Truck truck) {
-  axles_VerdictOrProblem answer = axles_judge(&truck, &limits);
+static axles_Verdict judge(axles_Truck truck, axles_AllowanceSlice permit) {
+  axles_VerdictOrProblem answer = axles_judge(&truck, &limits, permit);
   EXPECT(answer.kind == axles_VerdictOrProblem_ok);
   return answer.ok;
 }
@@ -30,19 +31,19 @@ static axles_Verdict judge(axles_Truck truck) {
 static bool is_rejected(axles_Truck truck, const char *words) {
   axles_Heap heap = {0};
   axles_VerdictOrProblem answer;
-  axles_TryStatus status = axles_try_judge(&heap, &truck, &limits, &answer);
+  axles_TryStatus status = axles_try_judge(&heap, &truck, &limits, no_permit, &answer);
   axles_free_heap(&heap);
   return status != axles_RETURNED && strstr(axles_stopped(), words);
 }
 
 static void test_legal_truck(void) {
-  axles_Verdict verdict = judge(semi((int64_t[]){12000, 17000, 17000, 17000, 17000}));
+  axles_Verdict verdict = judge(semi((int64_t[]){12000, 17000, 17000, 17000, 17000}), no_permit);
   EXPECT(verdict.total_weight == 80000 && verdict.groups.size == 3 && verdict.excesses.size == 0);
   axles_drop_Verdict(&verdict);
 }
 
 static void test_excess(void) {
-  axles_Verdict verdict = judge(semi((int64_t[]){12000, 15000, 15000, 18000, 17000}));
+  axles_Verdict verdict = judge(semi((int64_t[]){12000, 15000, 15000, 18000, 17000}), no_permit);
   EXPECT(verdict.excesses.size == 1);
   axles_Excess excess = verdict.excesses.data[0];
   EXPECT(excess.axles.first == 3 && excess.axles.last == 4);
@@ -51,11 +52,23 @@ static void test_excess(void) {
   axles_drop_Verdict(&verdict);
 }
 
+static void test_permit(void) {
+  axles_Allowance trailer_tandem = {
+    .kind = axles_LimitKind_group,
+    .scope = {.kind = axles_Scope_only, .only = {.first = 3, .last = 4}},
+    .pounds = 35000,
+  };
+  axles_AllowanceSlice permit = {.data = &trailer_tandem, .size = 1};
+  axles_Verdict verdict = judge(semi((int64_t[]){10000, 17100, 17000, 18000, 17000}), permit);
+  EXPECT(verdict.excesses.size == 1 && verdict.excesses.data[0].axles.first == 1);
+  axles_drop_Verdict(&verdict);
+}
+
 static void test_missing_table(void) {
   axles_Truck truck = semi((int64_t[]){1, 1, 1, 1, 1});
   axles_Limits without_bridge = limits;
   without_bridge.bridge_table = (axles_RowList){0};
-  axles_VerdictOrProblem answer = axles_judge(&truck, &without_bridge);
+  axles_VerdictOrProblem answer = axles_judge(&truck, &without_bridge, no_permit);
   EXPECT(answer.kind == axles_VerdictOrProblem_failed && answer.failed.kind == axles_Problem_not_covered);
   EXPECT(answer.failed.not_covered.first == 0 && answer.failed.not_covered.last == 1);
 }
@@ -82,6 +95,7 @@ int main(void) {
   limits = federal_limits();
   test_legal_truck();
   test_excess();
+  test_permit();
   test_missing_table();
   test_bad_readings();
   test_bad_table();
