@@ -1,8 +1,9 @@
 // Trucks and tables that several modules' tests share.
 
+import ./lever { Adjustment, Direction, Lever, Shift, Slide }
 import ./limits { LimitKind, Limits, Row, TandemException }
 import ./permits { Allowance, Scope }
-import ./truck { Pounds, Run, Truck }
+import ./truck { Inches, Pounds, Run, Truck }
 
 pub fn run(first: Size, last: Size) -> Run { Run { first, last } }
 
@@ -16,6 +17,16 @@ pub fn allow(kind: LimitKind, pounds: Pounds, scope: Scope = :every_run) -> Allo
 
 // A tractor with a steer axle and a tandem, pulling a trailer with a tandem.
 pub fn semi(weights: [Pounds]) -> Truck { Truck { weights, spacings: [200, 52, 400, 48] } }
+
+pub fn trailer() -> Lever { Lever { front: run(1, 2), rear: run(3, 4) } }
+
+pub fn slide(direction: Direction, inches: Inches) -> Adjustment {
+  :slide(Slide { direction, inches })
+}
+
+pub fn shift(direction: Direction, inches: Inches, pounds: Pounds) -> Adjustment {
+  :shift(Shift { direction, inches, pounds })
+}
 
 // The US Interstate limits, for up to nine axles.
 pub fn federal() -> Limits {

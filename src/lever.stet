@@ -1,0 +1,110 @@
+// Predicts what the scales would read after an axle slide or a load shift.
+//
+// A trailer, or the bed of a straight truck, is taken to be a rigid beam on two supports. Each
+// support is a run of axles, which acts at their mean position and shares any change evenly.
+
+import ./truck { Inches, Pounds, Run, Truck }
+
+// The two supports of a beam. Axles outside them keep their weights.
+pub data Lever { front: Run, rear: Run } where front.last < rear.first
+
+pub type Direction = forward | back
+
+// Moves the rear support under the beam.
+pub data Slide { direction: Direction, inches: Inches }
+
+// Moves some of the cargo along the beam.
+pub data Shift { direction: Direction, inches: Inches, pounds: Pounds }
+
+pub type Adjustment = slide(Slide) | shift(Shift)
+
+// Returns the truck after an adjustment, or none if that would lift an axle off the ground, run
+// one into another, or give a number that's out of range.
+pub fn Lever.predict(self, truck: Truck, adjustment: Adjustment) -> Truck? {
+  require truck.has(@rear)
+
+  match adjustment {
+    :slide(slide) => {
+      inches = rearward(slide.direction, slide.inches)
+      slid = try move_axles(truck, @rear, inches)
+
+      // The load's moment about the front support is the same, and the rear one has a new arm.
+      moment = i128(truck.weight_on(@rear)) * inches
+      @transfer(slid, -@force_of(moment, slid))
+    }
+    :shift(shift) => {
+      moment = i128(shift.pounds) * rearward(shift.direction, shift.inches)
+      @transfer(truck, @force_of(moment, truck))
+    }
+  }
+}
+
+fn rearward(direction: Direction, inches: Inches) -> Int {
+  match direction {
+    :forward => -inches
+    :back => inches
+  }
+}
+
+// Returns the distance between the supports, in whole inches and rounded down.
+pub fn Lever.length(self, truck: Truck) -> Int {
+  require truck.has(@rear)
+
+  Int(@scaled_length(truck) / @scale())
+}
+
+// A mean position can be a fraction of an inch, but the length times this number is whole.
+fn Lever.scale(self) -> i128 { i128(@front.size()) * @rear.size() }
+
+fn Lever.scaled_length(self, truck: Truck) -> i128 {
+  require truck.has(@rear)
+
+  var sum: i128 = 0
+  for first in @front.first..=@front.last {
+    for last in @rear.first..=@rear.last { sum += truck.span(Run { first, last }) }
+  }
+
+  sum
+}
+
+// Returns the force at one support that has this moment about the other, to the nearest pound.
+fn Lever.force_of(self, pound_inches: i128, truck: Truck) -> Int {
+  require truck.has(@rear)
+
+  pounds = pound_inches.mul_div(@scale(), @scaled_length(truck), :half_even)
+  Int(pounds else panic("the supports are at least an inch apart"))
+}
+
+fn move_axles(truck: Truck, axles: Run, inches_back: Int) -> Truck? {
+  require truck.has(axles) and axles.first > 0
+
+  var spacings = copy truck.spacings
+  spacings[axles.first - 1] = try Inches.of(spacings[axles.first - 1] + inches_back)
+  if axles.last < spacings.size {
+    spacings[axles.last] = try Inches.of(spacings[axles.last] - inches_back)
+  }
+
+  Truck { weights: truck.weights, spacings }
+}
+
+// Takes weight off the front support and puts it on the rear, or the reverse if it's negative.
+fn Lever.transfer(self, truck: Truck, pounds: Int) -> Truck? {
+  require truck.has(@rear)
+
+  lightened = try add_evenly(truck.weights, @front, -pounds)
+  Truck { weights: try add_evenly(lightened, @rear, pounds), spacings: truck.spacings }
+}
+
+// Any odd pounds go to the last axles of the run.
+fn add_evenly(weights: [Pounds], axles: Run, pounds: Int) -> List<Pounds>? {
+  require axles.last < weights.size
+
+  var changed = copy weights, left = pounds
+  for axle in axles.first..axles.last + 1 {
+    share = left / (axles.last + 1 - axle)
+    changed[axle] = try Pounds.of(changed[axle] + share)
+    left -= share
+  }
+
+  changed
+}
