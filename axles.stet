@@ -1,8 +1,10 @@
 // Judges a truck's axle weights for a weigh station's C program.
 
-import ./src/checks { Excess, NotCovered, find_excesses }
+import ./src/bodies { Body }
+import ./src/checks { Excess, find_excesses, list_checks }
 import ./src/limits { Limits, find_conflict }
 import ./src/permits { Allowance }
+import ./src/remedies { Remedy, find_remedies }
 import ./src/truck { Group, Run, Truck }
 
 pub data Verdict {
@@ -11,6 +13,8 @@ pub data Verdict {
   groups: List<Group>,
   // In order of first axle, and then of last. The truck is legal if there are none.
   excesses: List<Excess>,
+  // Alternatives, each of which cures every excess. A legal truck has none.
+  remedies: List<Remedy>,
 }
 
 // Why a truck got no verdict.
@@ -20,15 +24,41 @@ pub type Problem =
   // The row at this position gives another limit for an earlier row's axle count and span.
   | group_row_conflicts(Size)
   | bridge_row_conflicts(Size)
+  // The body at this position rests on an axle that the truck doesn't have.
+  | body_not_on_truck(Size)
 
 // Checks every run of a truck's axles. For a truck with no permit, pass an empty one.
 export fn judge(truck: Truck, limits: Limits, permit: [Allowance]) -> Verdict fails Problem {
+  judge_with_bodies(truck, limits, permit, [])
+}
+
+// Does the same as `judge`, for a caller that knows what can move. Each body gets at most one slide
+// and one shift.
+export fn judge_with_bodies(
+  truck: Truck,
+  limits: Limits,
+  permit: [Allowance],
+  bodies: [Body],
+) -> Verdict fails Problem {
   if find_conflict(limits.group_table) is some(at) { fail :group_row_conflicts(at) }
   if find_conflict(limits.bridge_table) is some(at) { fail :bridge_row_conflicts(at) }
-  excesses = find_excesses(truck, limits, permit) catch e { fail :not_covered(e.axles) }
+  if bodies.find_where(body => not truck.has(body.lever.rear)) is some(at) {
+    fail :body_not_on_truck(at)
+  }
+
+  checks = list_checks(truck, limits, permit) catch e { fail :not_covered(e.axles) }
+  excesses = find_excesses(truck, checks)
+  var remedies = List<Remedy>()
+  if not excesses.is_empty() {
+    for body in bodies {
+      remedies.append(find_remedies(truck, body, checks, limits, permit))
+    }
+  }
+
   Verdict {
     total_weight: truck.total_weight(),
     groups: truck.groups(limits.group_spacing),
     excesses,
+    remedies,
   }
 }

@@ -1,4 +1,6 @@
-import ./src/samples { federal, row, run, semi }
+import ./src/bodies { Cargo, Slider }
+import ./src/lever { Lever }
+import ./src/samples { federal, row, run, semi, shift, slide, trailer }
 
 test "a verdict has the total, the groups and the excesses" {
   verdict = judge(semi([12_000, 15_000, 15_000, 18_000, 17_000]), federal(), [])
@@ -16,4 +18,37 @@ test "tables that contradict themselves, or miss a run, give no verdict" {
     first: 1,
     last: 2,
   })
+}
+
+fn van() -> Body {
+  Body {
+    lever: trailer(),
+    slider: Slider { hole_spacing: 4, holes_forward: 5, holes_back: 5 },
+    cargo: Cargo { piece: 2000, distance: 150, pieces_forward: 2, pieces_back: 2 },
+  }
+}
+
+test "an overweight truck gets a slide and a shift, and each passes when it's judged again" {
+  truck = semi([12_000, 15_000, 15_000, 18_000, 17_000])
+  remedies = judge_with_bodies(truck, federal(), [], [van()]).remedies
+  expect remedies.map(remedy => remedy.adjustment) == [slide(:back, 16), shift(:forward, 150, 4000)]
+  for remedy in remedies {
+    again = judge(remedy.predicted, federal(), [])
+    expect again.excesses.is_empty() and again.total_weight == 77_000
+  }
+}
+
+test "a legal truck gets no remedies" {
+  truck = semi([12_000, 15_000, 15_000, 15_000, 15_000])
+  expect judge_with_bodies(truck, federal(), [], [van()]).remedies.is_empty()
+}
+
+test "a body has to be on the truck" {
+  stray = Body { ..van(), lever: Lever { front: run(1, 2), rear: run(4, 5) } }
+  expect judge_with_bodies(
+    semi([1, 1, 1, 1, 1]),
+    federal(),
+    [],
+    [van(), stray],
+  ) fails :body_not_on_truck(1)
 }

@@ -16,20 +16,7 @@ pub data NotCovered { axles: Run }
 // One run's limit. It depends on the spacings, and not on the weights.
 pub data Check { axles: Run, limit: Limit }
 
-// Returns each run that's overweight, in order of first axle and then of last.
-pub fn find_excesses(truck: Truck, limits: Limits, permit: [Allowance]) -> List<Excess>
-    fails NotCovered {
-  var excesses = List<Excess>()
-  for check in list_checks(truck, limits, permit) {
-    weight = truck.weight_on(check.axles)
-    if weight <= check.limit.pounds { continue }
-    pounds_over = weight - check.limit.pounds
-    excesses.push(Excess { axles: check.axles, weight, limit: check.limit, pounds_over })
-  }
-
-  excesses
-}
-
+// Returns a check for each run, in order of first axle and then of last.
 pub fn list_checks(truck: Truck, limits: Limits, permit: [Allowance]) -> List<Check>
     fails NotCovered {
   var checks = List<Check>()
@@ -42,6 +29,20 @@ pub fn list_checks(truck: Truck, limits: Limits, permit: [Allowance]) -> List<Ch
   }
 
   checks
+}
+
+pub fn find_excesses(truck: Truck, checks: [Check]) -> List<Excess> {
+  checks.filter_map(check => check.excess(truck))
+}
+
+pub fn passes(truck: Truck, checks: [Check]) -> Bool {
+  checks.all(check => check.excess(truck) is none)
+}
+
+fn Check.excess(self, truck: Truck) -> Excess? {
+  weight = truck.weight_on(@axles)
+  if weight <= @limit.pounds { return none }
+  Excess { axles: @axles, weight, limit: @limit, pounds_over: weight - @limit.pounds }
 }
 
 // Returns none if the tables don't cover the run. The gross limit isn't enough, since a bridge

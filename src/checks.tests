@@ -1,7 +1,11 @@
 import ./samples { allow, federal, run, semi }
 
+fn excesses_of(truck: Truck, limits: Limits, permit: [Allowance]) -> List<Excess> {
+  find_excesses(truck, list_checks(truck, limits, permit))
+}
+
 fn describe(truck: Truck, limits: Limits = federal(), permit: [Allowance] = []) -> Text {
-  lines = find_excesses(truck, limits, permit).map(excess => {
+  lines = excesses_of(truck, limits, permit).map(excess => {
     Excess { axles, limit, pounds_over, .. } = excess
     "{axles.first}-{axles.last} {pounds_over} over {limit.kind} {limit.pounds}"
   })
@@ -14,7 +18,7 @@ test "a semi that's exactly at every limit passes" {
 }
 
 test "one pound over is an excess" {
-  expect find_excesses(semi([11_000, 17_000, 17_000, 17_001, 17_000]), federal(), []) == [
+  expect excesses_of(semi([11_000, 17_000, 17_000, 17_001, 17_000]), federal(), []) == [
     Excess {
       axles: run(3, 4),
       weight: 34_001,
@@ -56,7 +60,7 @@ test "a truck that the tables don't cover isn't passed" {
 
 test "the heaviest axles are added exactly" {
   truck = Truck { weights: [2_147_483_647, 2_147_483_647], spacings: [2_147_483_647] }
-  expect find_excesses(truck, federal(), [])[1].pounds_over == 4_294_887_294
+  expect excesses_of(truck, federal(), [])[1].pounds_over == 4_294_887_294
 }
 
 test "a gross permit leaves the bridge and group limits in force" {
@@ -75,7 +79,7 @@ test "a gross permit leaves the bridge and group limits in force" {
 
 test "an excess over a permit is measured from the permit's figure" {
   truck = semi([10_000, 15_000, 15_000, 19_000, 19_000])
-  [excess] = find_excesses(truck, federal(), [allow(:group, 36_000)]) else panic("one excess")
+  [excess] = excesses_of(truck, federal(), [allow(:group, 36_000)]) else panic("one excess")
   expect excess.limit == Limit { kind: :group, pounds: 36_000, is_from_permit: true }
   expect excess.pounds_over == 2000
 }
