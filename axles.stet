@@ -1,6 +1,6 @@
 // Judges a truck's axle weights for a weigh station's C program.
 
-import ./src/bodies { Body }
+import ./src/bodies { Body, usual_body }
 import ./src/checks { Excess, find_excesses, list_checks }
 import ./src/limits { Limits, find_conflict }
 import ./src/permits { Allowance }
@@ -27,9 +27,12 @@ pub type Problem =
   // The body at this position rests on an axle that the truck doesn't have.
   | body_not_on_truck(Size)
 
-// Checks every run of a truck's axles. For a truck with no permit, pass an empty one.
+// Checks every run of a truck's axles, and looks for remedies by guessing from the spacings what
+// can move. For a truck with no permit, pass an empty one.
 export fn judge(truck: Truck, limits: Limits, permit: [Allowance]) -> Verdict fails Problem {
-  judge_with_bodies(truck, limits, permit, [])
+  body =
+    usual_body(truck, limits.group_spacing) else return judge_with_bodies(truck, limits, permit, [])
+  judge_with_bodies(truck, limits, permit, [body])
 }
 
 // Does the same as `judge`, for a caller that knows what can move. Each body gets at most one slide

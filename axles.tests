@@ -1,6 +1,6 @@
 import ./src/bodies { Cargo, Slider }
 import ./src/lever { Lever }
-import ./src/samples { federal, row, run, semi, shift, slide, trailer }
+import ./src/samples { allow, federal, row, run, semi, shift, slide, trailer }
 
 test "a verdict has the total, the groups and the excesses" {
   verdict = judge(semi([12_000, 15_000, 15_000, 18_000, 17_000]), federal(), [])
@@ -51,4 +51,26 @@ test "a body has to be on the truck" {
     [],
     [van(), stray],
   ) fails :body_not_on_truck(1)
+}
+
+test "a shift is found even if only one exact amount will do" {
+  remedies = judge(semi([12_000, 16_000, 16_543, 18_000, 17_457]), federal(), []).remedies
+  expect remedies.map(remedy => remedy.adjustment) == [shift(:forward, 450, 1457)]
+}
+
+test "an overloaded steer axle on a straight truck is cured by moving cargo back" {
+  truck = Truck { weights: [21_000, 13_000, 13_000], spacings: [200, 54] }
+  remedies = judge(truck, federal(), []).remedies
+  expect remedies.map(remedy => remedy.predicted.weights) == [[20_000, 13_500, 13_500]]
+}
+
+test "a remedy may use the room that a permit gives" {
+  truck = semi([10_000, 17_000, 17_000, 17_500, 17_000])
+  expect judge(truck, federal(), []).remedies.is_empty()
+  expect judge(truck, federal(), [allow(:group, 36_000, :only(run(1, 2)))]).remedies.size == 2
+}
+
+test "a lone axle is judged, and has no remedy" {
+  verdict = judge(Truck { weights: [20_001], spacings: [] }, federal(), [])
+  expect verdict.excesses.size == 1 and verdict.remedies.is_empty()
 }

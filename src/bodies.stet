@@ -1,7 +1,7 @@
 // What can be moved on a truck.
 
 import ./lever { Direction, Lever }
-import ./truck { Inches, Pounds }
+import ./truck { Inches, Pounds, Run, Truck }
 
 // A rear support that locks into a row of holes, and how many of them are left each way.
 pub data Slider { hole_spacing: Inches, holes_forward: u16, holes_back: u16 }
@@ -24,5 +24,53 @@ pub fn Cargo.pieces(self, direction: Direction) -> Int {
   match direction {
     :forward => @pieces_forward
     :back => @pieces_back
+  }
+}
+
+const usual_hole_spacing = 6
+const usual_holes = 8
+const usual_movable_pounds = 20_000
+
+// Guesses a truck's rearmost body from its spacings. It's none if all the axles are in one group.
+pub fn usual_body(truck: Truck, group_spacing: Inches) -> Body? {
+  gap = try find_body_gap(truck, group_spacing)
+  ahead = truck.groups(group_spacing).first_where(group => group.axles.last == gap)
+    else panic("a group ends at each long gap")
+
+  // All the axles behind the gap share the load, even if they're spread too far to be a group.
+  lever = Lever { front: ahead.axles, rear: Run { first: gap + 1, last: truck.spacings.size } }
+
+  // A body that rests on the steer axle is a straight truck's, whose rear axles are fixed.
+  is_trailer = lever.front.first > 0
+  slider = if is_trailer { usual_slider(truck.spacings[gap], group_spacing) } else { none }
+  Body { lever, slider, cargo: usual_cargo(lever.length(truck)) }
+}
+
+// Returns the last gap between groups that's at least half as long as the longest. That passes over
+// the gap in a spread tandem, and finds the second trailer of a double.
+fn find_body_gap(truck: Truck, group_spacing: Inches) -> Size? {
+  longest = try truck.spacings.max()
+  truck.spacings.find_last_where(gap => gap > group_spacing and 2 * gap >= longest)
+}
+
+// It stops short of joining the group ahead.
+fn usual_slider(gap: Inches, group_spacing: Inches) -> Slider {
+  require gap > group_spacing
+
+  holes_forward = min((gap - group_spacing - 1) / usual_hole_spacing, usual_holes)
+  Slider {
+    hole_spacing: usual_hole_spacing,
+    holes_forward: u16(holes_forward),
+    holes_back: usual_holes,
+  }
+}
+
+// Any number of pounds can be carried from over one support to over the other.
+fn usual_cargo(length: Int) -> Cargo? {
+  Cargo {
+    piece: 1,
+    distance: try Inches.of(length),
+    pieces_forward: usual_movable_pounds,
+    pieces_back: usual_movable_pounds,
   }
 }

@@ -64,6 +64,36 @@ static void test_permit(void) {
   axles_drop_Verdict(&verdict);
 }
 
+static void test_remedies_pass_when_submitted_again(void) {
+  axles_Verdict verdict = judge(semi((int64_t[]){12000, 15000, 15000, 18000, 17000}), no_permit);
+  EXPECT(verdict.remedies.size == 2);
+  axles_Adjustment first = verdict.remedies.data[0].adjustment, second = verdict.remedies.data[1].adjustment;
+  EXPECT(first.kind == axles_Adjustment_slide && first.slide.direction == axles_Direction_back);
+  EXPECT(first.slide.inches == 18);
+  EXPECT(second.kind == axles_Adjustment_shift && second.shift.direction == axles_Direction_forward);
+  EXPECT(second.shift.pounds == 1000 && second.shift.inches == 450);
+
+  for (size_t i = 0; i < verdict.remedies.size; i++) {
+    axles_Verdict again = judge(verdict.remedies.data[i].predicted, no_permit);
+    EXPECT(again.excesses.size == 0 && again.total_weight == verdict.total_weight);
+    axles_drop_Verdict(&again);
+  }
+  axles_drop_Verdict(&verdict);
+}
+
+static void test_described_body(void) {
+  axles_Truck truck = semi((int64_t[]){12000, 15000, 15000, 18000, 17000});
+  axles_Body trailer = {
+    .lever = {.front = {.first = 1, .last = 2}, .rear = {.first = 3, .last = 4}},
+    .slider = {.is_some = true, .value = {.hole_spacing = 4, .holes_forward = 0, .holes_back = 10}},
+  };
+  axles_BodySlice bodies = {.data = &trailer, .size = 1};
+  axles_VerdictOrProblem answer = axles_judge_with_bodies(&truck, &limits, no_permit, bodies);
+  EXPECT(answer.kind == axles_VerdictOrProblem_ok && answer.ok.remedies.size == 1);
+  EXPECT(answer.ok.remedies.data[0].adjustment.slide.inches == 16);
+  axles_drop_Verdict(&answer.ok);
+}
+
 static void test_missing_table(void) {
   axles_Truck truck = semi((int64_t[]){1, 1, 1, 1, 1});
   axles_Limits without_bridge = limits;
@@ -96,6 +126,8 @@ int main(void) {
   test_legal_truck();
   test_excess();
   test_permit();
+  test_remedies_pass_when_submitted_again();
+  test_described_body();
   test_missing_table();
   test_bad_readings();
   test_bad_table();
