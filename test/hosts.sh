@@ -1,5 +1,5 @@
 #!/bin/sh
-# Builds the library for C, and runs the C tests. It starts in the package's folder.
+# Builds the library for C, and runs the C tests and the station. It starts in the package's folder.
 set -eu
 
 stet build --lib c axles.stet -o dist/c
@@ -12,3 +12,29 @@ compile() {
 
 compile test_library
 dist/test_library
+
+compile station
+
+# Prints a command, what the station says to it, and how it exits.
+weigh() {
+  echo "\$ station $*"
+  status=0
+  dist/station "$@" 2>&1 || status=$?
+  echo "exit $status"
+}
+
+{
+  weigh 12000 200 17000 52 17000 400 17000 48 17000
+  weigh 12000 200 15000 52 15000 400 18000 48 17000
+  for remedy in 1 2; do
+    weigh $(dist/station 12000 200 15000 52 15000 400 18000 48 17000 | sed -n 's/.*predicted: //p' | sed -n "${remedy}p")
+  done
+  weigh 18000 150 17000 54 17000
+  weigh 12000 200 17000 52 17000 400 20000 48 20000 gross=90000 bridge:5=90000 bridge:2-5=74000 group=39000
+  weigh 1 99 1 99 1 99 1 99 1 99 1 99 1 99 1 99 1 99 1
+  weigh 12000 200
+  weigh 12000 tandem=40000
+} > dist/station.txt
+diff -u hosts/c/station.expected dist/station.txt
+
+weigh 12000 200 0 | tr '\n' ' ' | grep -q "No verdict: .*Pounds.* exit 2"

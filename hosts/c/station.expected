@@ -1,0 +1,60 @@
+$ station 12000 200 17000 52 17000 400 17000 48 17000
+Legal: 80000 lb in all
+Group: axle 1 at 12000 lb
+Group: axles 2-3 at 34000 lb
+Group: axles 4-5 at 34000 lb
+exit 0
+$ station 12000 200 15000 52 15000 400 18000 48 17000
+Overweight: 77000 lb in all
+Group: axle 1 at 12000 lb
+Group: axles 2-3 at 30000 lb
+Group: axles 4-5 at 35000 lb
+Excess: axles 4-5 at 35000 lb, 1000 lb over the group limit of 34000 lb
+Remedy: slide axles 4-5 back 18 in
+  predicted: 12000 200 15673 52 15673 418 17327 48 16327
+Remedy: move 1000 lb of cargo forward 450 in
+  predicted: 12000 200 15500 52 15500 400 17500 48 16500
+exit 1
+$ station 12000 200 15673 52 15673 418 17327 48 16327
+Legal: 77000 lb in all
+Group: axle 1 at 12000 lb
+Group: axles 2-3 at 31346 lb
+Group: axles 4-5 at 33654 lb
+exit 0
+$ station 12000 200 15500 52 15500 400 17500 48 16500
+Legal: 77000 lb in all
+Group: axle 1 at 12000 lb
+Group: axles 2-3 at 31000 lb
+Group: axles 4-5 at 34000 lb
+exit 0
+$ station 18000 150 17000 54 17000
+Overweight: 52000 lb in all
+Group: axle 1 at 18000 lb
+Group: axles 2-3 at 34000 lb
+Excess: axles 1-3 at 52000 lb, 3500 lb over the bridge limit of 48500 lb
+No slide or load shift was found.
+exit 1
+$ station 12000 200 17000 52 17000 400 20000 48 20000 gross=90000 bridge:5=90000 bridge:2-5=74000 group=39000
+Overweight: 86000 lb in all
+Group: axle 1 at 12000 lb
+Group: axles 2-3 at 34000 lb
+Group: axles 4-5 at 40000 lb
+Excess: axles 4-5 at 40000 lb, 1000 lb over the permit's group limit of 39000 lb
+Remedy: slide axles 4-5 back 12 in
+  predicted: 12000 200 17519 52 17520 412 19481 48 19480
+Remedy: move 1000 lb of cargo forward 450 in
+  predicted: 12000 200 17500 52 17500 400 19500 48 19500
+exit 1
+$ station 1 99 1 99 1 99 1 99 1 99 1 99 1 99 1 99 1 99 1
+No verdict: the tables have no limit for axles 1-10
+exit 2
+$ station 12000 200
+usage: station POUNDS [INCHES POUNDS]... [LIMIT[:COUNT|:FIRST-LAST]=POUNDS]...
+Give each axle's weight, with the spacings between them, and then the lines of any permit.
+A LIMIT is steer, axle, group, bridge or gross.
+exit 2
+$ station 12000 tandem=40000
+usage: station POUNDS [INCHES POUNDS]... [LIMIT[:COUNT|:FIRST-LAST]=POUNDS]...
+Give each axle's weight, with the spacings between them, and then the lines of any permit.
+A LIMIT is steer, axle, group, bridge or gross.
+exit 2
