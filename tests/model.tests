@@ -1,0 +1,257 @@
+// Compares verdicts with a slow, plain model, which calls none of the library's functions. Its
+// numbers are small, so that ties and exact limits are common.
+
+import random
+import ../axles { judge, judge_with_bodies }
+import ../src/bodies { Body, Cargo, Slider }
+import ../src/checks { Excess, Limit }
+import ../src/lever { Adjustment, Direction, Lever }
+import ../src/limits { LimitKind, Limits, TandemException }
+import ../src/permits { Allowance, Scope }
+import ../src/remedies { Remedy }
+import ../src/samples { allow, row, run, shift, slide }
+import ../src/truck { Inches, Pounds, Truck }
+
+data Case { truck: Truck, limits: Limits, permit: List<Allowance> }
+
+fn draw(edit rng: random.Rng, low: Int, high: Int) -> Int { low + rng.below(high - low + 1) }
+
+fn draw_case(edit rng: random.Rng) -> Case {
+  count = draw(edit rng, 1, 6)
+  weights: List<Pounds> = List.filled_by(count, _ => draw(edit rng, 8, 22))
+  spacings: List<Inches> = List.filled_by(count - 1, _ => [3, 4, 5, 12, 20][rng.below(5)])
+
+  var limits = Limits {
+    steer_axle: draw(edit rng, 15, 22),
+    axle: draw(edit rng, 18, 24),
+    group_spacing: 4,
+    group_table: [],
+    bridge_table: [],
+    two_tandems: if rng.below(4) > 0 { TandemException { min_span: 19, pounds: 75 } } else { none },
+    gross: count * draw(edit rng, 15, 20),
+  }
+
+  for axles in 2..=6 {
+    for span in [0, 4, 8, 20, 28] {
+      if rng.below(3) == 0 {
+        limits.group_table.push(row(axles, span, axles * draw(edit rng, 15, 19)))
+      }
+
+      if rng.below(20) > 0 {
+        limits.bridge_table.push(row(axles, span, axles * draw(edit rng, 16, 20)))
+      }
+    }
+  }
+
+  rng.shuffle(edit limits.group_table)
+  rng.shuffle(edit limits.bridge_table)
+  permit = List.filled_by(rng.below(4), _ => {
+    first = rng.below(4)
+    size = draw(edit rng, 1, 4)
+    scope = [Scope.only(run(first, first + size - 1)), :axle_count(size), :every_run][rng.below(3)]
+    allow(LimitKind.all[rng.below(5)], size * draw(edit rng, 16, 24), scope)
+  })
+
+  Case { truck: Truck { weights, spacings }, limits, permit }
+}
+
+// Returns each axle's distance from the front one.
+fn positions(truck: Truck) -> List<Int> {
+  List.filled_by(truck.weights.size, axle => truck.spacings[..axle].sum())
+}
+
+// Returns the number of each axle's group.
+fn group_numbers(case: Case) -> List<Int> {
+  List.filled_by(case.truck.weights.size, axle => {
+    case.truck.spacings[..axle].count(gap => gap > case.limits.group_spacing)
+  })
+}
+
+fn local_limits(case: Case, first: Int, last: Int) -> List<(LimitKind, Int)> {
+  Case { truck, limits, .. } = case
+  count = last - first + 1
+  span = positions(truck)[last] - positions(truck)[first]
+  numbers = group_numbers(case)
+  [group_row, bridge_row] = [limits.group_table, limits.bridge_table].map(rows => {
+    rows
+      .filter(row => row.axle_count == count and row.min_span <= span)
+      .max_by(row => row.min_span)?.pounds
+  }) else panic("two tables")
+
+  are_two_tandems = count == 4
+    and numbers[first] + 1 == numbers[last]
+    and numbers[first..last + 1].all(number => numbers.count(other => other == number) == 2)
+
+  var found = List<(LimitKind, Int)>()
+  if count == 1 {
+    found.push(if first == 0 { (:steer_axle, limits.steer_axle) } else { (:axle, limits.axle) })
+  }
+
+  if numbers[first] == numbers[last] and group_row is some(pounds) { found.push((:group, pounds)) }
+  if bridge_row is some(pounds) {
+    if are_two_tandems
+        and limits.two_tandems is some(two)
+        and span >= two.min_span
+        and two.pounds > pounds {
+      found.push((:bridge, two.pounds))
+    } else {
+      found.push((:bridge, pounds))
+    }
+  }
+
+  if count == truck.weights.size { found.push((:gross, limits.gross)) }
+  found
+}
+
+// Returns none if the tables leave a run out.
+fn expected_excesses(case: Case) -> List<Excess>? {
+  var excesses = List<Excess>()
+  for first in 0..case.truck.weights.size {
+    for last in first..case.truck.weights.size {
+      locals = local_limits(case, first, last)
+      if locals.all(((kind, _)) => kind == :gross) { return none }
+      scopes = [Scope.only(run(first, last)), :axle_count(last - first + 1), :every_run]
+      all = locals.map(((kind, local)) => {
+        lines = case.permit.filter(
+          line => line.kind == kind and scopes.has(line.scope) and line.pounds > local
+        )
+        Limit {
+          kind,
+          pounds: lines.max_by(line => line.pounds)?.pounds else local,
+          is_from_permit: not lines.is_empty(),
+        }
+      })
+
+      limit = all.min_by(limit => limit.pounds) else panic("the run is covered")
+      weight = case.truck.weights[first..last + 1].sum()
+      if weight > limit.pounds {
+        excesses.push(Excess {
+          axles: run(first, last),
+          weight,
+          limit,
+          pounds_over: weight - limit.pounds,
+        })
+      }
+    }
+  }
+
+  excesses
+}
+
+fn is_legal(case: Case, truck: Truck) -> Bool {
+  expected_excesses(Case { ..case, truck }) is some(excesses) and excesses.is_empty()
+}
+
+// Physics says that the truck's moment about its front axle changes only by the cargo that moved.
+// Rounding can misplace under a pound at each axle of the supports.
+fn keeps_balance(truck: Truck, remedy: Remedy) -> Bool {
+  [before, after] = [truck, remedy.predicted].map(each => {
+    List.filled_by(each.weights.size, axle => each.weights[axle] * positions(each)[axle]).sum()
+  }) else panic("two trucks")
+
+  moved = match remedy.adjustment {
+    :slide(_) => 0
+    :shift(cargo) => cargo.pounds * cargo.inches * if cargo.direction == :back { 1 } else { -1 }
+  }
+
+  Lever { front, rear } = remedy.lever
+  at = positions(remedy.predicted)
+  slack = (at[rear.last] - at[front.first]) / 2
+    + (at[front.last] - at[front.first]) * (front.last - front.first)
+    + (at[rear.last] - at[rear.first]) * (rear.last - rear.first)
+
+  (after - before - moved).abs() <= slack
+}
+
+test "verdicts agree with the model" {
+  var rng = random.new(1), legal = 0, refused = 0, remedies = 0, kinds = Set<(LimitKind, Bool)>()
+  for _ in 0..3000 {
+    case = draw_case(edit rng)
+    expected = expected_excesses(case) else {
+      expect judge(case.truck, case.limits, case.permit) fails :not_covered(_)
+      refused += 1
+      continue
+    }
+
+    verdict = judge(case.truck, case.limits, case.permit)
+    expect verdict.excesses == expected
+    numbers = verdict.groups.flat_map(
+      group => List.filled(
+        group.axles.last - group.axles.first + 1,
+        verdict.groups.find(group) else -1,
+      )
+    )
+    expect numbers == group_numbers(case)
+    for remedy in verdict.remedies {
+      expect is_legal(case, remedy.predicted) and keeps_balance(case.truck, remedy)
+      expect remedy.predicted.weights.sum() == case.truck.weights.sum()
+    }
+
+    if expected.is_empty() { legal += 1 }
+    remedies += verdict.remedies.size
+    for excess in expected { kinds.add((excess.limit.kind, excess.limit.is_from_permit)) }
+  }
+
+  // The cases have to reach every outcome.
+  expect legal > 100 and refused > 10 and remedies > 100 and kinds.size == 10
+}
+
+fn draw_body(edit rng: random.Rng, axle_count: Int) -> Body {
+  front_last = rng.below(axle_count - 1)
+  rear_first = draw(edit rng, front_last + 1, axle_count - 1)
+  [a, b, c, d] = List.filled_by(4, _ => u16(rng.below(7))) else panic("four numbers")
+  Body {
+    lever: Lever {
+      front: run(draw(edit rng, 0, front_last), front_last),
+      rear: run(rear_first, draw(edit rng, rear_first, axle_count - 1)),
+    },
+    slider: Slider { hole_spacing: draw(edit rng, 1, 2), holes_forward: a, holes_back: b },
+    cargo: Cargo {
+      piece: draw(edit rng, 1, 3),
+      distance: draw(edit rng, 3, 20),
+      pieces_forward: c,
+      pieces_back: d,
+    },
+  }
+}
+
+// Lists the steps that can be taken each way, with the shortest first, and forward before back.
+fn steps(forward: Int, back: Int) -> List<(Int, Direction)> {
+  all = List.filled_by(forward, i => (i + 1, Direction.forward))
+    + List.filled_by(back, i => (i + 1, Direction.back))
+
+  all.sorted_by(step => step.0)
+}
+
+// This borrows the library's lever, which `keeps_balance` checks.
+test "the remedies are the smallest that the model passes" {
+  var rng = random.new(2), slides = 0, shifts = 0
+  for _ in 0..3000 {
+    case = draw_case(edit rng)
+    if case.truck.weights.size < 2 { continue }
+    excesses = expected_excesses(case) else continue
+    if excesses.is_empty() { continue }
+
+    body = draw_body(edit rng, case.truck.weights.size)
+    Body { lever, slider: some(slider), cargo: some(cargo) } = body else panic("it has both")
+    options: List<List<Adjustment>> = [
+      steps(slider.holes_forward, slider.holes_back)
+        .map(((n, way)) => slide(way, n * slider.hole_spacing)),
+      steps(cargo.pieces_forward, cargo.pieces_back)
+        .map(((n, way)) => shift(way, cargo.distance, n * cargo.piece)),
+    ]
+
+    expected = options.filter_map(adjustments => adjustments.first_where(adjustment => {
+      lever.predict(case.truck, adjustment) is some(predicted) and is_legal(case, predicted)
+    }))
+
+    remedies = judge_with_bodies(case.truck, case.limits, case.permit, [body]).remedies
+    expect remedies.map(remedy => remedy.adjustment) == expected
+    for remedy in remedies {
+      expect is_legal(case, remedy.predicted) and keeps_balance(case.truck, remedy)
+      if remedy.adjustment is :slide(_) { slides += 1 } else { shifts += 1 }
+    }
+  }
+
+  expect slides > 50 and shifts > 50
+}
