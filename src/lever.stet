@@ -59,9 +59,17 @@ fn Lever.scale(self) -> i128 { i128(@front.size()) * @rear.size() }
 fn Lever.scaled_length(self, truck: Truck) -> i128 {
   require truck.has(@rear)
 
-  var sum: i128 = 0
-  for first in @front.first..=@front.last {
-    for last in @rear.first..=@rear.last { sum += truck.span(Run { first, last }) }
+  sum_positions(truck, @rear) * @front.size() - sum_positions(truck, @front) * @rear.size()
+}
+
+// Adds up the distances of a run's axles from the front of the truck.
+fn sum_positions(truck: Truck, axles: Run) -> i128 {
+  require truck.has(axles)
+
+  var position = truck.span(Run { first: 0, last: axles.first }), sum = i128(position)
+  for spacing in truck.spacings[axles.first..axles.last] {
+    position += spacing
+    sum += position
   }
 
   sum
