@@ -1,5 +1,6 @@
 // The local limit tables, and what they allow on a run of axles.
 
+import ./rules { local_limit, table_row }
 import ./truck { Inches, Pounds, Run, Truck }
 
 // A run can be under several kinds of limit at once. If two are equally low, the earlier kind here
@@ -33,6 +34,7 @@ pub data Limits {
 // Returns the limit of one kind on a run, or none if that kind doesn't apply to it.
 pub fn Limits.on(self, truck: Truck, run: Run, kind: LimitKind) -> Pounds? {
   require truck.has(run)
+  claim result == local_limit(truck.spacings, run, kind, self)
 
   match kind {
     :steer_axle => if run.last == 0 { @steer_axle } else { none }
@@ -61,8 +63,12 @@ fn Limits.bridge_limit(self, truck: Truck, run: Run) -> Pounds? {
 }
 
 fn look_up(rows: [Row], axle_count: Int, span: Int) -> Pounds? {
+  claim result == table_row(rows, axle_count, span)?.pounds
+
   var best: Row? = none
-  for row in rows {
+  for at, row in rows {
+    invariant best == table_row(rows[..at], axle_count, span)
+
     if row.axle_count != axle_count or row.min_span > span { continue }
     if best is some(other) and other.min_span >= row.min_span { continue }
     best = row

@@ -1,6 +1,7 @@
 // A permit is a list of allowances, each of which raises one kind of limit on the runs it names.
 
 import ./limits { LimitKind }
+import ./rules { permitted }
 import ./truck { Pounds, Run }
 
 // The runs that an allowance is for.
@@ -24,8 +25,12 @@ pub fn Allowance.names(self, kind: LimitKind, run: Run) -> Bool {
 
 // Returns what a local limit becomes under a permit.
 pub fn relax(local: Pounds, kind: LimitKind, run: Run, permit: [Allowance]) -> Pounds {
+  claim result == permitted(local, kind, run, permit)
+
   var pounds = local
-  for allowance in permit {
+  for at, allowance in permit {
+    invariant pounds == permitted(local, kind, run, permit[..at])
+
     if allowance.names(kind, run) { pounds = max(pounds, allowance.pounds) }
   }
 

@@ -36,8 +36,22 @@ pub fn Truck.span(self, run: Run) -> Int {
   @spacings[run.first..run.last].sum()
 }
 
+spec fn is_group(truck: Truck, group: Group, group_spacing: Int) -> Bool {
+  Run { first, last } = group.axles
+  last <= truck.spacings.size
+    and group.weight == truck.weights[first..last + 1].sum()
+    and (every axle in first..last { truck.spacings[axle] <= group_spacing })
+    and (last == truck.spacings.size or truck.spacings[last] > group_spacing)
+}
+
 // Splits the axles wherever two neighbors are more than `group_spacing` apart.
 pub fn Truck.groups(self, group_spacing: Inches) -> List<Group> {
+  // The groups go from the front axle to the back one, each beginning where another ends.
+  claim result.size > 0 and result[0].axles.first == 0
+  claim result[result.size - 1].axles.last == @spacings.size
+  claim every i in 1..result.size { result[i].axles.first == result[i - 1].axles.last + 1 }
+  claim every group in result { is_group(self, group, group_spacing) }
+
   var groups = List<Group>(), first = 0
   for last in 0..@weights.size {
     if last < @spacings.size and @spacings[last] <= group_spacing { continue }

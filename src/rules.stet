@@ -1,0 +1,85 @@
+// What it means for a truck to be legal. Claims are stated in these terms, which share no code with
+// the checks.
+
+import ./limits { LimitKind, Limits, Row }
+import ./permits { Allowance }
+import ./truck { Inches, Run, Truck }
+
+pub spec fn fits(row: Row, axle_count: Int, span: Int) -> Bool {
+  row.axle_count == axle_count and row.min_span <= span
+}
+
+// Of the rows that fit a run, this is the one with the longest span.
+pub spec fn table_row(rows: [Row], axle_count: Int, span: Int) -> Row? {
+  claim if result is some(chosen) { rows.has(chosen) and fits(chosen, axle_count, span) }
+  claim every row in rows {
+    if fits(row, axle_count, span) { result is some(chosen) and row.min_span <= chosen.min_span }
+  }
+
+  last = rows.last() else return none
+  earlier = table_row(rows[..rows.size - 1], axle_count, span)
+  if not fits(last, axle_count, span) { return earlier }
+  if earlier is some(row) and row.min_span >= last.min_span { earlier } else { last }
+}
+
+// Whether an axle is in the same group as the one behind it.
+pub spec fn is_joined(spacings: [Inches], axle: Int, group_spacing: Int) -> Bool {
+  0 <= axle < spacings.size and spacings[axle] <= group_spacing
+}
+
+pub spec fn are_two_tandems(spacings: [Inches], run: Run, group_spacing: Int) -> Bool {
+  run.last == run.first + 3
+    and not is_joined(spacings, run.first - 1, group_spacing)
+    and is_joined(spacings, run.first, group_spacing)
+    and not is_joined(spacings, run.first + 1, group_spacing)
+    and is_joined(spacings, run.first + 2, group_spacing)
+    and not is_joined(spacings, run.last, group_spacing)
+}
+
+pub spec fn local_limit(spacings: [Inches], run: Run, kind: LimitKind, limits: Limits) -> Int? {
+  if run.last > spacings.size { return none }
+  axle_count = run.last - run.first + 1
+  gaps = spacings[run.first..run.last]
+  match kind {
+    :steer_axle => if axle_count == 1 and run.first == 0 { limits.steer_axle } else { none }
+    :axle => if axle_count == 1 and run.first != 0 { limits.axle } else { none }
+    :gross => if run.first == 0 and run.last == spacings.size { limits.gross } else { none }
+    :group => {
+      if any gap in gaps { gap > limits.group_spacing } { return none }
+      row = table_row(limits.group_table, axle_count, gaps.sum()) else return none
+      row.pounds
+    }
+    :bridge => {
+      row = table_row(limits.bridge_table, axle_count, gaps.sum()) else return none
+      if limits.two_tandems is some(exception)
+          and gaps.sum() >= exception.min_span
+          and are_two_tandems(spacings, run, limits.group_spacing) {
+        return max(row.pounds, exception.pounds)
+      }
+
+      row.pounds
+    }
+  }
+}
+
+pub spec fn is_named(kind: LimitKind, run: Run, line: Allowance) -> Bool {
+  line.kind == kind
+    and (line.scope is :every_run
+      or (line.scope is :axle_count(count) and run.last + 1 == run.first + count)
+      or (line.scope is :only(named) and named.first == run.first and named.last == run.last))
+}
+
+// The highest of a local limit and the permit's figures for it.
+pub spec fn permitted(local: Int, kind: LimitKind, run: Run, permit: [Allowance]) -> Int {
+  claim result >= local
+  claim every line in permit {
+    if is_named(kind, run, line) { result >= line.pounds }
+  }
+
+  claim result == local
+    or any line in permit { is_named(kind, run, line) and line.pounds == result }
+
+  last = permit.last() else return local
+  earlier = permitted(local, kind, run, permit[..permit.size - 1])
+  if is_named(kind, run, last) { max(earlier, last.pounds) } else { earlier }
+}
