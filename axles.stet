@@ -5,6 +5,7 @@ import ./src/checks { Excess, find_excesses, list_checks }
 import ./src/limits { Limits, find_conflict }
 import ./src/permits { Allowance }
 import ./src/remedies { Remedy, find_remedies }
+import ./src/rules { are_the_excesses, covers_every_run, is_consistent, is_legal }
 import ./src/truck { Group, Run, Truck }
 
 pub data Verdict {
@@ -27,6 +28,12 @@ pub type Problem =
   // The body at this position rests on an axle that the truck doesn't have.
   | body_not_on_truck(Size)
 
+spec fn can_judge(truck: Truck, limits: Limits) -> Bool {
+  is_consistent(limits.group_table)
+    and is_consistent(limits.bridge_table)
+    and covers_every_run(truck.spacings, limits)
+}
+
 // Checks every run of a truck's axles, and looks for remedies by guessing from the spacings what
 // can move. For a truck with no permit, pass an empty one.
 export fn judge(truck: Truck, limits: Limits, permit: [Allowance]) -> Verdict fails Problem {
@@ -43,6 +50,13 @@ export fn judge_with_bodies(
   permit: [Allowance],
   bodies: [Body],
 ) -> Verdict fails Problem {
+  claim succeeds
+    == (can_judge(truck, limits) and bodies.all(body => body.lever.rear.last < truck.weights.size))
+  claim if succeeds { are_the_excesses(result.excesses, truck, limits, permit) }
+  claim if succeeds {
+    result.excesses.is_empty() == is_legal(truck, limits, permit)
+  }
+
   if find_conflict(limits.group_table) is some(at) { fail :group_row_conflicts(at) }
   if find_conflict(limits.bridge_table) is some(at) { fail :bridge_row_conflicts(at) }
   if bodies.find_where(body => not truck.has(body.lever.rear)) is some(at) {

@@ -2,7 +2,8 @@
 
 import ./limits { LimitKind, Limits }
 import ./permits { Allowance, relax }
-import ./truck { Pounds, Run, Truck }
+import ./rules { covers_every_run, governs, is_covered }
+import ./truck { Inches, Pounds, Run, Truck }
 
 // The lowest of the limits on a run, once the permit has raised those that it names.
 pub data Limit { kind: LimitKind, pounds: Pounds, is_from_permit: Bool }
@@ -16,12 +17,47 @@ pub data NotCovered { axles: Run }
 // One run's limit. It depends on the spacings, and not on the weights.
 pub data Check { axles: Run, limit: Limit }
 
+spec fn is_right(check: Check, spacings: [Inches], limits: Limits, permit: [Allowance]) -> Bool {
+  is_covered(spacings, check.axles, limits)
+    and governs(check.limit, spacings, check.axles, limits, permit)
+}
+
+spec fn has_run(checks: [Check], run: Run) -> Bool {
+  any check in checks { check.axles == run }
+}
+
+pub spec fn are_the_checks(
+  checks: [Check],
+  spacings: [Inches],
+  limits: Limits,
+  permit: [Allowance],
+) -> Bool {
+  (every check in checks { is_right(check, spacings, limits, permit) }) and every run: Run {
+    if run.last <= spacings.size { has_run(checks, run) }
+  }
+}
+
 // Returns a check for each run, in order of first axle and then of last.
 pub fn list_checks(truck: Truck, limits: Limits, permit: [Allowance]) -> List<Check>
     fails NotCovered {
+  claim succeeds == covers_every_run(truck.spacings, limits)
+  claim if succeeds { are_the_checks(result, truck.spacings, limits, permit) }
+
   var checks = List<Check>()
   for first in 0..truck.weights.size {
+    invariant every check in checks { is_right(check, truck.spacings, limits, permit) }
+    invariant every run: Run {
+      if truck.has(run) and run.first < first { has_run(checks, run) }
+    }
+
     for last in first..truck.weights.size {
+      invariant every check in checks { is_right(check, truck.spacings, limits, permit) }
+      invariant every run: Run {
+        if truck.has(run) and (run.first < first or (run.first == first and run.last < last)) {
+          has_run(checks, run)
+        }
+      }
+
       axles = Run { first, last }
       limit = governing_limit(truck, axles, limits, permit) else fail NotCovered { axles }
       checks.push(Check { axles, limit })
@@ -49,15 +85,17 @@ fn Check.excess(self, truck: Truck) -> Excess? {
 // table that lacks the truck's axle count would then pass it unchecked.
 fn governing_limit(truck: Truck, run: Run, limits: Limits, permit: [Allowance]) -> Limit? {
   require truck.has(run)
+  claim (result is not none) == is_covered(truck.spacings, run, limits)
+  claim if result is some(limit) { governs(limit, truck.spacings, run, limits, permit) }
 
-  var lowest: Limit? = none, is_covered = false
+  var lowest: Limit? = none, has_own_limit = false
   for kind in LimitKind.all {
     local = limits.on(truck, run, kind) else continue
     pounds = relax(local, kind, run, permit)
-    if kind != :gross { is_covered = true }
+    if kind != :gross { has_own_limit = true }
     if lowest is some(other) and other.pounds <= pounds { continue }
     lowest = Limit { kind, pounds, is_from_permit: pounds > local }
   }
 
-  if is_covered { lowest } else { none }
+  if has_own_limit { lowest } else { none }
 }

@@ -1,6 +1,6 @@
 // The local limit tables, and what they allow on a run of axles.
 
-import ./rules { local_limit, table_row }
+import ./rules { is_consistent, local_limit, table_row }
 import ./truck { Inches, Pounds, Run, Truck }
 
 // A run can be under several kinds of limit at once. If two are equally low, the earlier kind here
@@ -80,8 +80,17 @@ fn look_up(rows: [Row], axle_count: Int, span: Int) -> Pounds? {
 // Returns the position of the first row that gives another limit for an earlier row's axle count
 // and span.
 pub fn find_conflict(rows: [Row]) -> Size? {
+  claim (result is none) == is_consistent(rows)
+
   var seen = Map<(Int, Int), Pounds>()
   for at, row in rows {
+    invariant every done in rows[..at] { seen.get((done.axle_count, done.min_span)) == done.pounds }
+    invariant every key, pounds in seen {
+      any done in rows[..at] {
+        key == (done.axle_count, done.min_span) and pounds == done.pounds
+      }
+    }
+
     if seen.get_or_insert((row.axle_count, row.min_span), row.pounds) != row.pounds { return at }
   }
 

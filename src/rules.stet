@@ -1,6 +1,7 @@
 // What it means for a truck to be legal. Claims are stated in these terms, which share no code with
 // the checks.
 
+import ./checks { Excess, Limit }
 import ./limits { LimitKind, Limits, Row }
 import ./permits { Allowance }
 import ./truck { Inches, Run, Truck }
@@ -82,4 +83,89 @@ pub spec fn permitted(local: Int, kind: LimitKind, run: Run, permit: [Allowance]
   last = permit.last() else return local
   earlier = permitted(local, kind, run, permit[..permit.size - 1])
   if is_named(kind, run, last) { max(earlier, last.pounds) } else { earlier }
+}
+
+pub spec fn is_consistent(rows: [Row]) -> Bool {
+  every a in rows {
+    every b in rows {
+      if a.axle_count == b.axle_count and a.min_span == b.min_span { a.pounds == b.pounds }
+    }
+  }
+}
+
+pub spec fn is_covered(spacings: [Inches], run: Run, limits: Limits) -> Bool {
+  any kind: LimitKind {
+    kind != :gross and local_limit(spacings, run, kind, limits) is not none
+  }
+}
+
+pub spec fn covers_every_run(spacings: [Inches], limits: Limits) -> Bool {
+  every run: Run {
+    if run.last <= spacings.size { is_covered(spacings, run, limits) }
+  }
+}
+
+// Whether this weight would break any of the limits on a run.
+pub spec fn is_too_much(
+  weight: Int,
+  spacings: [Inches],
+  run: Run,
+  limits: Limits,
+  permit: [Allowance],
+) -> Bool {
+  any kind: LimitKind {
+    local_limit(spacings, run, kind, limits) is some(local)
+      and weight > permitted(local, kind, run, permit)
+  }
+}
+
+// Whether this is one of the limits on a run, and none is lower.
+pub spec fn governs(
+  limit: Limit,
+  spacings: [Inches],
+  run: Run,
+  limits: Limits,
+  permit: [Allowance],
+) -> Bool {
+  local_limit(spacings, run, limit.kind, limits) is some(local)
+    and limit.pounds == permitted(local, limit.kind, run, permit)
+    and limit.is_from_permit == (limit.pounds > local)
+    and not is_too_much(limit.pounds, spacings, run, limits, permit)
+}
+
+pub spec fn is_overweight(truck: Truck, run: Run, limits: Limits, permit: [Allowance]) -> Bool {
+  run.last < truck.weights.size
+    and is_too_much(
+      truck.weights[run.first..run.last + 1].sum(),
+      truck.spacings,
+      run,
+      limits,
+      permit,
+    )
+}
+
+pub spec fn is_legal(truck: Truck, limits: Limits, permit: [Allowance]) -> Bool {
+  covers_every_run(truck.spacings, limits)
+    and every run: Run { not is_overweight(truck, run, limits, permit) }
+}
+
+// Whether every overweight run is listed, and all that's listed is true.
+pub spec fn are_the_excesses(
+  excesses: [Excess],
+  truck: Truck,
+  limits: Limits,
+  permit: [Allowance],
+) -> Bool {
+  (every run: Run {
+    if is_overweight(truck, run, limits, permit) {
+      any excess in excesses { excess.axles == run }
+    }
+  })
+    and every excess in excesses {
+      is_overweight(truck, excess.axles, limits, permit)
+        and governs(excess.limit, truck.spacings, excess.axles, limits, permit)
+        and excess.weight == truck.weights[excess.axles.first..excess.axles.last + 1].sum()
+        and excess.pounds_over == excess.weight - excess.limit.pounds
+        and excess.pounds_over > 0
+    }
 }
