@@ -5,7 +5,7 @@ import ./src/checks { Excess, find_excesses, list_checks }
 import ./src/limits { Limits, find_conflict }
 import ./src/permits { Allowance }
 import ./src/remedies { Remedy, find_remedies }
-import ./src/rules { are_the_excesses, covers_every_run, is_consistent, is_legal }
+import ./src/rules { are_the_excesses, can_make, covers_every_run, cures, is_consistent, is_legal }
 import ./src/truck { Group, Run, Truck }
 
 pub data Verdict {
@@ -34,12 +34,27 @@ spec fn can_judge(truck: Truck, limits: Limits) -> Bool {
     and covers_every_run(truck.spacings, limits)
 }
 
+spec fn is_right(verdict: Verdict, truck: Truck, limits: Limits, permit: [Allowance]) -> Bool {
+  verdict.total_weight == truck.weights.sum()
+    and are_the_excesses(verdict.excesses, truck, limits, permit)
+    and verdict.excesses.is_empty() == is_legal(truck, limits, permit)
+    and every remedy in verdict.remedies { cures(remedy, truck, limits, permit) }
+}
+
 // Checks every run of a truck's axles, and looks for remedies by guessing from the spacings what
 // can move. For a truck with no permit, pass an empty one.
 export fn judge(truck: Truck, limits: Limits, permit: [Allowance]) -> Verdict fails Problem {
-  body =
-    usual_body(truck, limits.group_spacing) else return judge_with_bodies(truck, limits, permit, [])
-  judge_with_bodies(truck, limits, permit, [body])
+  claim succeeds == can_judge(truck, limits)
+  claim if succeeds { is_right(result, truck, limits, permit) }
+  claim if succeeds { result.groups == truck.groups(limits.group_spacing) }
+
+  bodies: List<Body> = if usual_body(truck, limits.group_spacing) is some(body) {
+    [body]
+  } else {
+    []
+  }
+
+  judge_with_bodies(truck, limits, permit, bodies)
 }
 
 // Does the same as `judge`, for a caller that knows what can move. Each body gets at most one slide
@@ -52,9 +67,12 @@ export fn judge_with_bodies(
 ) -> Verdict fails Problem {
   claim succeeds
     == (can_judge(truck, limits) and bodies.all(body => body.lever.rear.last < truck.weights.size))
-  claim if succeeds { are_the_excesses(result.excesses, truck, limits, permit) }
+  claim if succeeds { is_right(result, truck, limits, permit) }
+  claim if succeeds { result.groups == truck.groups(limits.group_spacing) }
   claim if succeeds {
-    result.excesses.is_empty() == is_legal(truck, limits, permit)
+    every remedy in result.remedies {
+      any body in bodies { can_make(body, remedy) }
+    }
   }
 
   if find_conflict(limits.group_table) is some(at) { fail :group_row_conflicts(at) }
@@ -65,9 +83,14 @@ export fn judge_with_bodies(
 
   checks = list_checks(truck, limits, permit) catch e { fail :not_covered(e.axles) }
   excesses = find_excesses(truck, checks)
+  prove are_the_excesses(excesses, truck, limits, permit)
+  prove excesses.is_empty() == is_legal(truck, limits, permit)
+
   var remedies = List<Remedy>()
   if not excesses.is_empty() {
     for body in bodies {
+      invariant every remedy in remedies { cures(remedy, truck, limits, permit) }
+
       remedies.append(find_remedies(truck, body, checks, limits, permit))
     }
   }

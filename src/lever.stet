@@ -3,6 +3,7 @@
 // A trailer, or the bed of a straight truck, is taken to be a rigid beam on two supports. Each
 // support is a run of axles, which acts at their mean position and shares any change evenly.
 
+import ./rules { weighs_the_same }
 import ./truck { Inches, Pounds, Run, Truck }
 
 // The two supports of a beam. Axles outside them keep their weights.
@@ -22,6 +23,9 @@ pub type Adjustment = slide(Slide) | shift(Shift)
 // one into another, or give a number that's out of range.
 pub fn Lever.predict(self, truck: Truck, adjustment: Adjustment) -> Truck? {
   require truck.has(@rear)
+  claim if result is some(after) { weighs_the_same(after, truck) }
+
+  claim if adjustment is :shift(_) and result is some(after) { after.spacings == truck.spacings }
 
   match adjustment {
     :slide(slide) => {
@@ -106,9 +110,15 @@ fn Lever.transfer(self, truck: Truck, pounds: Int) -> Truck? {
 // Any odd pounds go to the last axles of the run.
 fn add_evenly(weights: [Pounds], axles: Run, pounds: Int) -> List<Pounds>? {
   require axles.last < weights.size
+  claim if result is some(after) {
+    after.size == weights.size and after.sum() == weights.sum() + pounds
+  }
 
   var changed = copy weights, left = pounds
   for axle in axles.first..axles.last + 1 {
+    invariant changed.sum() + left == weights.sum() + pounds
+    invariant axle <= axles.last or left == 0
+
     share = left / (axles.last + 1 - axle)
     changed[axle] = try Pounds.of(changed[axle] + share)
     left -= share

@@ -1,10 +1,11 @@
 // Searches for the smallest adjustments that make an overweight truck legal.
 
 import ./bodies { Body, Cargo, Slider }
-import ./checks { Check, NotCovered, list_checks, passes }
+import ./checks { Check, NotCovered, are_the_checks, list_checks, passes }
 import ./lever { Adjustment, Direction, Lever, Shift, Slide }
 import ./limits { Limits }
 import ./permits { Allowance }
+import ./rules { can_make, can_shift, can_slide, cures, weighs_the_same }
 import ./truck { Inches, Pounds, Truck }
 
 // An adjustment that's enough by itself, and the weights and spacings that it should give.
@@ -19,6 +20,9 @@ pub fn find_remedies(
   permit: [Allowance],
 ) -> List<Remedy> {
   require truck.has(body.lever.rear)
+  proved require are_the_checks(checks, truck.spacings, limits, permit)
+  claim every remedy in result { cures(remedy, truck, limits, permit) }
+  claim every remedy in result { can_make(body, remedy) }
 
   var remedies = List<Remedy>()
   if body.slider is some(slider)
@@ -43,6 +47,10 @@ fn find_slide(
   permit: [Allowance],
 ) -> Remedy? {
   require truck.has(lever.rear)
+  claim if result is some(remedy) { cures(remedy, truck, limits, permit) }
+  claim if result is some(remedy) {
+    remedy.lever == lever and can_slide(slider, remedy.adjustment)
+  }
 
   for holes in 1..=max(slider.holes(:forward), slider.holes(:back)) {
     inches = try Inches.of(holes * slider.hole_spacing)
@@ -61,6 +69,15 @@ fn find_slide(
 // A shift leaves the spacings alone, so the truck's checks still apply.
 fn find_shift(truck: Truck, lever: Lever, cargo: Cargo, checks: [Check]) -> Remedy? {
   require truck.has(lever.rear)
+  claim if result is some(remedy) {
+    weighs_the_same(remedy.predicted, truck)
+      and remedy.predicted.spacings == truck.spacings
+      and passes(remedy.predicted, checks)
+  }
+
+  claim if result is some(remedy) {
+    remedy.lever == lever and can_shift(cargo, remedy.adjustment)
+  }
 
   for pieces in 1..=max(cargo.pieces(:forward), cargo.pieces(:back)) {
     pounds = try Pounds.of(pieces * cargo.piece)

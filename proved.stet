@@ -1,0 +1,72 @@
+// What a station can rely on, stated of the calls that it makes.
+
+import ./axles { judge, judge_with_bodies }
+import ./src/bodies { Body }
+import ./src/limits { Limits }
+import ./src/permits { Allowance }
+import ./src/rules { is_overweight, local_limit }
+import ./src/truck { Run, Truck }
+
+// A remedy's predicted truck gets a verdict, with the same total and no excess.
+pub fn remedy_passes_when_submitted_again(
+  truck: Truck,
+  limits: Limits,
+  permit: [Allowance],
+  bodies: [Body]?,
+  choice: Size,
+) -> Bool {
+  claim result
+
+  first = (if bodies is some(known) {
+    judge_with_bodies(truck, limits, permit, known)
+  } else {
+    judge(truck, limits, permit)
+  }) catch _ {
+    return true
+  }
+
+  remedy = first.remedies.get(choice) else return true
+  again = judge(remedy.predicted, limits, permit) catch _ { return false }
+  again.excesses.is_empty() and again.total_weight == first.total_weight
+}
+
+// A truck that's legal without a permit is legal with any.
+pub fn permit_never_hurts(truck: Truck, limits: Limits, permit: [Allowance]) -> Bool {
+  claim result
+
+  without = judge(truck, limits, []) catch _ { return true }
+  with_permit = judge(truck, limits, permit) catch _ { return false }
+  with_permit.excesses.is_empty() or not without.excesses.is_empty()
+}
+
+// Whatever else a permit says, a truck isn't passed over its gross limit unless that's named.
+pub fn gross_limit_holds_unless_named(truck: Truck, limits: Limits, permit: [Allowance]) -> Bool {
+  claim result
+
+  verdict = judge(truck, limits, permit) catch _ { return true }
+  spec whole = Run { first: 0, last: truck.spacings.size }
+  prove local_limit(truck.spacings, whole, :gross, limits) == limits.gross
+  prove if verdict.excesses.is_empty() { not is_overweight(truck, whole, limits, permit) }
+  not verdict.excesses.is_empty()
+    or verdict.total_weight <= limits.gross
+    or permit.any(line => line.kind == :gross and line.pounds >= verdict.total_weight)
+}
+
+// The same goes for each axle behind the front one.
+pub fn axle_limit_holds_unless_named(
+  truck: Truck,
+  limits: Limits,
+  permit: [Allowance],
+  axle: Size,
+) -> Bool {
+  require 0 < axle < truck.weights.size
+  claim result
+
+  verdict = judge(truck, limits, permit) catch _ { return true }
+  spec alone = Run { first: axle, last: axle }
+  prove local_limit(truck.spacings, alone, :axle, limits) == limits.axle
+  prove if verdict.excesses.is_empty() { not is_overweight(truck, alone, limits, permit) }
+  not verdict.excesses.is_empty()
+    or truck.weights[axle] <= limits.axle
+    or permit.any(line => line.kind == :axle and line.pounds >= truck.weights[axle])
+}
