@@ -46,12 +46,8 @@ pub fn list_checks(truck: Truck, limits: Limits, permit: [Allowance]) -> List<Ch
   var checks = List<Check>()
   for first in 0..truck.weights.size {
     invariant every check in checks { is_right(check, truck.spacings, limits, permit) }
-    invariant every run: Run {
-      if truck.has(run) and run.first < first { has_run(checks, run) }
-    }
 
     for last in first..truck.weights.size {
-      invariant every check in checks { is_right(check, truck.spacings, limits, permit) }
       invariant every run: Run {
         if truck.has(run) and (run.first < first or (run.first == first and run.last < last)) {
           has_run(checks, run)

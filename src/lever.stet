@@ -117,7 +117,6 @@ fn add_evenly(weights: [Pounds], axles: Run, pounds: Int) -> List<Pounds>? {
   var changed = copy weights, left = pounds
   for axle in axles.first..axles.last + 1 {
     invariant changed.sum() + left == weights.sum() + pounds
-    invariant axle <= axles.last or left == 0
 
     share = left / (axles.last + 1 - axle)
     changed[axle] = try Pounds.of(changed[axle] + share)

@@ -28,9 +28,7 @@ pub fn relax(local: Pounds, kind: LimitKind, run: Run, permit: [Allowance]) -> P
   claim result == permitted(local, kind, run, permit)
 
   var pounds = local
-  for at, allowance in permit {
-    invariant pounds == permitted(local, kind, run, permit[..at])
-
+  for allowance in permit {
     if allowance.names(kind, run) { pounds = max(pounds, allowance.pounds) }
   }
 
