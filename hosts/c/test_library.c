@@ -94,6 +94,27 @@ static void test_described_body(void) {
   axles_drop_Verdict(&answer.ok);
 }
 
+// This is far longer than any truck on the road. It has no remedy, so each search runs to its end.
+static void test_long_truck(void) {
+  enum { COUNT = 100 };
+  int64_t weights[COUNT], spacings[COUNT];
+  axles_Row rows[COUNT];
+  for (int i = 0; i < COUNT; i++) {
+    weights[i] = 15000;
+    spacings[i] = i == COUNT / 2 ? 400 : 60;
+    rows[i] = (axles_Row){.axle_count = i + 2, .min_span = 0, .pounds = (i + 2) * 17000};
+  }
+
+  axles_Truck truck = {.weights = {.data = weights, .size = COUNT}, .spacings = {.data = spacings, .size = COUNT - 1}};
+  axles_Limits wide = limits;
+  wide.bridge_table = (axles_RowList){.data = rows, .size = COUNT};
+  axles_VerdictOrProblem answer = axles_judge(&truck, &wide, no_permit);
+  EXPECT(answer.kind == axles_VerdictOrProblem_ok && answer.ok.groups.size == 2);
+  EXPECT(answer.ok.excesses.size == 1 && answer.ok.excesses.data[0].pounds_over == 1420000);
+  EXPECT(answer.ok.remedies.size == 0);
+  axles_drop_Verdict(&answer.ok);
+}
+
 static void test_missing_table(void) {
   axles_Truck truck = semi((int64_t[]){1, 1, 1, 1, 1});
   axles_Limits without_bridge = limits;
@@ -128,6 +149,7 @@ int main(void) {
   test_permit();
   test_remedies_pass_when_submitted_again();
   test_described_body();
+  test_long_truck();
   test_missing_table();
   test_bad_readings();
   test_bad_table();
