@@ -19,3 +19,28 @@ SPEC.md is a brief. These are the choices that its owner should look at first.
 4. A suggested adjustment never changes the truck's total weight.
 5. A driver who follows a suggestion, and gets the predicted weights, passes every check.
 6. Only what can move is asked to move, and no further than it can go.
+
+## Other rules
+- A weight that equals its limit is legal. There's no tolerance for the scales.
+- A weight or a spacing below 1 is rejected. A raised axle has to be left out, since it would otherwise
+  count toward a higher bridge limit.
+- A run that breaks several limits is one excess, against the lowest. Ties go to an axle limit, then
+  group, bridge and gross.
+- A table row applies from exactly its span, with no rounding to feet, until a longer row takes over. So
+  the longest row covers all greater spans. Rows that repeat are fine, unless they disagree.
+- A group's limits also apply to the shorter runs inside it, so each pair in a tridem is held to the
+  tandem limit.
+- The exception for two tandems only raises a bridge limit, and only for two whole groups of two axles.
+- If several allowances name the same limit, the highest applies. One that names axles the truck
+  doesn't have does nothing.
+- A remedy is one slide or one shift that cures every excess. Combinations, fifth-wheel slides and
+  unloading aren't suggested, and laws on length or kingpin distance aren't checked.
+- Each body gets its shortest slide and then its lightest shift, and forward wins a tie. A legal truck
+  gets none.
+- A transfer is rounded to the nearest pound and shared evenly by a support's axles. No remedy leaves an
+  axle with no weight.
+- `judge` guesses one body, across the last gap between groups that's at least half as long as the
+  longest gap. It rests on the group ahead of that gap, and on all the axles behind it.
+- That body is assumed to have up to 20,000 pounds of cargo that can go from over one support to over
+  the other. Unless it rests on the steer axle, it's also assumed to slide up to eight 6-inch holes each
+  way, though never so far that it joins the group ahead.

@@ -1,3 +1,87 @@
 # axles
+A C library for weigh stations. It checks every run of a truck's consecutive axles against the local
+limits and any permit, and states each excess. Then it suggests an axle slide or a load shift that
+would make the truck legal. Weights are whole pounds, and distances are whole inches.
 
-A C library that checks every run of a truck's axles against weight limits and permits.
+## Try it
+hosts/c/station.c is a small caller. It takes each axle's weight, with the spacings between them.
+
+    stet release axles.stet --lib c -o out
+    cc -O2 -Iout hosts/c/station.c hosts/c/federal.c out/axles_rt.c out/axles_try.c out/libaxles.a -pthread -o out/station
+    out/station 12000 200 15000 52 15000 400 18000 48 17000
+
+```text
+Overweight: 77000 lb in all
+Group: axle 1 at 12000 lb
+Group: axles 2-3 at 30000 lb
+Group: axles 4-5 at 35000 lb
+Excess: axles 4-5 at 35000 lb, 1000 lb over the group limit of 34000 lb
+Remedy: slide axles 4-5 back 18 in
+  predicted: 12000 200 15673 52 15673 418 17327 48 16327
+Remedy: move 1000 lb of cargo forward 450 in
+  predicted: 12000 200 15500 52 15500 400 17500 48 16500
+```
+Add `group:4-5=36000` to that command, and the truck has a permit that makes it legal.
+
+## Call it
+out/axles.h describes each type. The library numbers axles from 0, and keeps no state.
+```c
+#include <stdio.h>
+#include "axles.h"
+#include "federal.h"
+
+int main(void) {
+  int64_t weights[] = {18000, 17000, 17000}, spacings[] = {150, 54};
+  axles_Truck truck = {.weights = {.data = weights, .size = 3}, .spacings = {.data = spacings, .size = 2}};
+  axles_Limits limits = federal_limits();
+  axles_AllowanceSlice no_permit = {0};
+
+  axles_Heap heap = {0};
+  axles_VerdictOrProblem answer;
+  if (axles_try_judge(&heap, &truck, &limits, no_permit, &answer) != axles_RETURNED) {
+    puts(axles_stopped());  // A number was out of range, for example.
+  } else if (answer.kind == axles_VerdictOrProblem_failed) {
+    puts("The tables conflict, or don't cover this truck.");
+  } else {
+    for (size_t i = 0; i < answer.ok.excesses.size; i++) {
+      printf("%lld lb over\n", (long long)answer.ok.excesses.data[i].pounds_over);  // 3500 lb over
+    }
+  }
+  axles_free_heap(&heap);  // This frees the verdict.
+}
+```
+Use the `axles_try_` calls, since the plain ones end the process on a bad argument, such as a weight of 0.
+
+- **Limits** are the caller's: one each for the steer axle, the other axles and the whole truck, a table
+  for runs within a group, and a bridge table for any run. The lowest that applies to a run governs it.
+  hosts/c/federal.c builds an example from the US bridge formula. Check it against your own law.
+- **A permit** is a list of allowances. Each raises one kind of limit, on one run, on the runs with a given
+  number of axles, or on all of them.
+- **Remedies** come from treating a trailer as a beam on two supports, so reweigh the truck after one.
+  `axles_try_judge` guesses what can move (see NOTES.md). If you know, pass that to
+  `axles_try_judge_with_bodies`, where an empty list skips the search.
+
+A search that finds nothing takes about 5 ms for five axles, 25 ms for 30, and half a second for 100.
+
+## What's proved
+These hold for every call that returns. src/rules.stet defines their terms, and the claims are in
+axles.stet and proved.stet.
+- Every overweight run is listed. Each excess is real, and has the run's exact weight, its lowest limit
+  and the pounds over that.
+- The groups cover the axles in order, and split exactly at the gaps longer than the group spacing.
+- A limit is raised only by an allowance that names it, and only to that allowance's figure. A truck
+  that's legal without a permit is legal with any.
+- A remedy keeps the total weight, and its predicted truck has no excess when it's submitted again with
+  the same limits and permit. The search checks each candidate on every call, and drops those that fail.
+- A suggested slide or shift stays within the holes and pieces of a body that the caller described.
+- A verdict is refused only if table rows conflict, a run has no limit, or a body isn't on the truck.
+
+## What's only tested
+- That a remedy is found if a single slide or shift would work, and that it's the smallest.
+- That the predicted weights follow the lever model, and other axles keep theirs. Nothing here compares
+  the model with a real truck.
+- The guess at what can move, the order of the excesses and that none is repeated, and which run, row
+  or body a refusal names.
+- The C interface, the station and the federal tables.
+
+Arguments' ranges and arithmetic overflow are checked at run time.
