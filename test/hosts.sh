@@ -13,6 +13,9 @@ compile() {
 compile test_library
 dist/test_library
 
+compile test_federal
+dist/test_federal
+
 compile station
 
 # Prints a command, what the station says to it, and how it exits.

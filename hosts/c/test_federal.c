@@ -1,0 +1,157 @@
+// Tests the example federal tables, by asking the library what they allow. The law is written out
+// here a second time, and shares no code or constant with federal.c.
+#include <inttypes.h>
+#include <stdio.h>
+#include <stdlib.h>
+#include "axles.h"
+#include "federal.h"
+
+typedef struct {
+  int axle_count;
+  int64_t spacings[8];
+} Layout;
+
+static axles_Limits limits;
+
+// Returns the limit that the library puts on each run, as found[first][last]. Every axle is given
+// so much weight that every run is an excess.
+static void ask(Layout layout, bool has_gross_permit, int64_t found[9][9]) {
+  size_t count = layout.axle_count;
+  int64_t weights[9];
+  for (size_t i = 0; i < count; i++) weights[i] = 1000000;
+  axles_Truck truck = {
+    .weights = {.data = weights, .size = count},
+    .spacings = {.data = layout.spacings, .size = count - 1},
+  };
+  axles_Allowance gross = {.kind = axles_LimitKind_gross, .scope = {.kind = axles_Scope_every_run}, .pounds = 500000};
+  axles_AllowanceSlice permit = {.data = &gross, .size = has_gross_permit ? 1 : 0};
+
+  axles_VerdictOrProblem answer = axles_judge_with_bodies(&truck, &limits, permit, (axles_BodySlice){0});
+  if (answer.kind != axles_VerdictOrProblem_ok || answer.ok.excesses.size != count * (count + 1) / 2) {
+    fprintf(stderr, "test_federal.c: the tables don't limit every run of %zu axles\n", count);
+    exit(1);
+  }
+  for (size_t i = 0; i < answer.ok.excesses.size; i++) {
+    axles_Excess excess = answer.ok.excesses.data[i];
+    found[excess.axles.first][excess.axles.last] = excess.limit.pounds;
+  }
+  axles_drop_Verdict(&answer.ok);
+}
+
+static void expect_limit(Layout layout, int first, int last, int64_t found, int64_t expected) {
+  if (found == expected) return;
+  fprintf(stderr, "test_federal.c: with spacings");
+  for (int i = 0; i < layout.axle_count - 1; i++) fprintf(stderr, " %" PRId64, layout.spacings[i]);
+  fprintf(stderr, ", axles %d-%d may carry %" PRId64 " lb, and not %" PRId64 "\n", first, last, found, expected);
+  exit(1);
+}
+
+// Each of these gives the limit on a whole truck.
+static void test_known_figures(void) {
+  static const struct {
+    Layout layout;
+    int64_t pounds;
+  } cases[] = {
+    // A single axle, a tandem, and a spread tandem.
+    {{1, {0}}, 20000},
+    {{2, {40}}, 20000},
+    {{2, {41}}, 34000},
+    {{2, {96}}, 34000},
+    {{2, {97}}, 38000},
+    {{2, {108}}, 39000},
+    {{2, {120}}, 40000},
+    // A tridem. At 9 feet the formula gives 42,750, which is rounded down.
+    {{3, {48, 48}}, 34000},
+    {{3, {48, 49}}, 42000},
+    {{3, {54, 54}}, 42500},
+    {{3, {60, 60}}, 43500},
+    // Straight trucks of 20 feet.
+    {{3, {192, 48}}, 51000},
+    {{4, {144, 48, 48}}, 55500},
+    {{5, {96, 48, 48, 48}}, 60500},
+    {{6, {48, 48, 48, 48, 48}}, 66000},
+    // Two tandems, on each side of 36 feet, and where the formula passes the exception.
+    {{4, {48, 335, 48}}, 65500},
+    {{4, {48, 336, 48}}, 68000},
+    {{4, {48, 384, 48}}, 68500},
+    // A five-axle semi needs 51 feet to carry the gross limit, and gains nothing by more.
+    {{5, {179, 48, 336, 48}}, 79000},
+    {{5, {180, 48, 336, 48}}, 80000},
+    {{5, {300, 48, 336, 48}}, 80000},
+  };
+
+  for (size_t i = 0; i < sizeof cases / sizeof *cases; i++) {
+    int64_t found[9][9];
+    int last = cases[i].layout.axle_count - 1;
+    ask(cases[i].layout, false, found);
+    expect_limit(cases[i].layout, 0, last, found[0][last], cases[i].pounds);
+  }
+}
+
+// Returns the first multiple of 500 that's within 250 of 500 (LN / (N - 1) + 12N + 36).
+static int64_t formula(int n, int64_t feet) {
+  double exact = 500.0 * feet * n / (n - 1) + 6000 * n + 18000;
+  int64_t pounds = 0;
+  while (pounds + 250 < exact) pounds += 500;
+  return pounds;
+}
+
+static bool is_close(Layout layout, int gap) {
+  return gap >= 0 && gap < layout.axle_count - 1 && layout.spacings[gap] <= 96;
+}
+
+// Returns what the law allows on a run, apart from the gross limit.
+static int64_t law(Layout layout, int first, int last) {
+  int64_t span = 0;
+  for (int gap = first; gap < last; gap++) span += layout.spacings[gap];
+  if (span <= 40 && last - first < 2) return 20000;
+  if (span <= 96) return 34000;
+
+  // The tables stop at 100 feet.
+  int64_t pounds = formula(last - first + 1, span < 1200 ? span / 12 : 100);
+  bool are_two_tandems = last == first + 3 && !is_close(layout, first - 1) && is_close(layout, first) &&
+                         !is_close(layout, first + 1) && is_close(layout, first + 2) && !is_close(layout, last);
+  return are_two_tandems && span >= 432 && pounds < 68000 ? 68000 : pounds;
+}
+
+// A gross permit uncovers the bridge rows that the gross limit would hide.
+static void expect_the_law(Layout layout) {
+  int64_t found[9][9], permitted[9][9];
+  ask(layout, false, found);
+  ask(layout, true, permitted);
+  for (int first = 0; first < layout.axle_count; first++) {
+    for (int last = first; last < layout.axle_count; last++) {
+      int64_t pounds = law(layout, first, last);
+      bool is_whole_truck = last - first + 1 == layout.axle_count;
+      expect_limit(layout, first, last, found[first][last], is_whole_truck && pounds > 80000 ? 80000 : pounds);
+      expect_limit(layout, first, last, permitted[first][last], pounds);
+    }
+  }
+}
+
+// Spreads each number of axles evenly over each span up to 105 feet, an inch at a time.
+static void test_every_span(void) {
+  for (int gaps = 1; gaps <= 8; gaps++) {
+    for (int span = gaps; span <= 105 * 12; span++) {
+      Layout layout = {.axle_count = gaps + 1};
+      for (int gap = 0; gap < gaps; gap++) layout.spacings[gap] = (span + gap) / gaps;
+      expect_the_law(layout);
+    }
+  }
+}
+
+// A trailer's axles are a tandem at up to 96 inches, and lose the exception at 97.
+static void test_every_semi(void) {
+  for (int wheelbase = 90; wheelbase <= 450; wheelbase++) {
+    expect_the_law((Layout){5, {200, 48, wheelbase, 48}});
+    expect_the_law((Layout){5, {200, 48, wheelbase, 96}});
+    expect_the_law((Layout){5, {200, 48, wheelbase, 97}});
+  }
+}
+
+int main(void) {
+  limits = federal_limits();
+  test_known_figures();
+  test_every_span();
+  test_every_semi();
+}
