@@ -32,7 +32,10 @@ pub fn shift(direction: Direction, inches: Inches, pounds: Pounds) -> Adjustment
 pub fn federal() -> Limits {
   var bridge_table = List<Row>()
   for axle_count in 2..=9 {
-    if axle_count > 2 { bridge_table.push(row(axle_count, 0, 34_000)) }
+    if axle_count > 2 {
+      bridge_table.extend([row(axle_count, 0, 20_000), row(axle_count, 41, 34_000)])
+    }
+
     for feet in 8..=100 {
       // This is the bridge formula, to the nearest 500 pounds with halves rounded down.
       units =

@@ -17,9 +17,11 @@ axles_Limits federal_limits(void) {
   static axles_Row bridge_rows[MAX_AXLES * MAX_FEET];
   size_t count = 0;
   for (int axles = 2; axles <= MAX_AXLES; axles++) {
-    // Any number of axles within 96 inches count as a tandem. For two, the group table says so.
+    // Any number of axles count as a single one within 40 inches, and as a tandem within 96. For two,
+    // the group table says so.
     if (axles > 2) {
-      bridge_rows[count++] = (axles_Row){.axle_count = axles, .min_span = 0, .pounds = 34000};
+      bridge_rows[count++] = (axles_Row){.axle_count = axles, .min_span = 0, .pounds = 20000};
+      bridge_rows[count++] = (axles_Row){.axle_count = axles, .min_span = 41, .pounds = 34000};
     }
     for (int feet = 8; feet <= MAX_FEET; feet++) {
       bridge_rows[count++] = (axles_Row){

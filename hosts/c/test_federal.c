@@ -61,6 +61,8 @@ static void test_known_figures(void) {
     {{2, {108}}, 39000},
     {{2, {120}}, 40000},
     // A tridem. At 9 feet the formula gives 42,750, which is rounded down.
+    {{3, {20, 20}}, 20000},
+    {{3, {20, 21}}, 34000},
     {{3, {48, 48}}, 34000},
     {{3, {48, 49}}, 42000},
     {{3, {54, 54}}, 42500},
@@ -104,7 +106,7 @@ static bool is_close(Layout layout, int gap) {
 static int64_t law(Layout layout, int first, int last) {
   int64_t span = 0;
   for (int gap = first; gap < last; gap++) span += layout.spacings[gap];
-  if (span <= 40 && last - first < 2) return 20000;
+  if (span <= 40) return 20000;
   if (span <= 96) return 34000;
 
   // The tables stop at 100 feet.
