@@ -1,5 +1,5 @@
-// Compares verdicts with a slow, plain model, which calls none of the library's functions. Its
-// numbers are small, so that ties and exact limits are common.
+// Compares verdicts and remedies with a slow, plain model, which calls none of the library's
+// functions. Its numbers are small, so that ties and exact limits are common.
 
 import random
 import ../axles { judge, judge_with_bodies }
@@ -10,7 +10,7 @@ import ../src/limits { LimitKind, Limits, TandemException }
 import ../src/permits { Allowance, Scope }
 import ../src/remedies { Remedy }
 import ../src/samples { allow, row, run, shift, slide }
-import ../src/truck { Inches, Pounds, Truck }
+import ../src/truck { Inches, Pounds, Run, Truck }
 
 data Case { truck: Truck, limits: Limits, permit: List<Allowance> }
 
@@ -223,35 +223,121 @@ fn steps(forward: Int, back: Int) -> List<(Int, Direction)> {
   all.sorted_by(step => step.0)
 }
 
-// This borrows the library's lever, which `keeps_balance` checks.
-test "the remedies are the smallest that the model passes" {
-  var rng = random.new(2), slides = 0, shifts = 0
+// Returns the distance between the supports' centers, as a numerator and a denominator.
+fn arm(at: [Int], lever: Lever) -> (Int, Int) {
+  var sum = 0, pairs = 0
+  for front in at[lever.front.first..lever.front.last + 1] {
+    for rear in at[lever.rear.first..lever.rear.last + 1] {
+      sum += rear - front
+      pairs += 1
+    }
+  }
+
+  (sum, pairs)
+}
+
+// Deals out one pound at a time, starting from a support's last axle.
+fn deal(edit weights: List<Int>, support: Run, pounds: Int) {
+  for dealt in 0..pounds.abs() {
+    weights[support.last - dealt % (support.last - support.first + 1)] += pounds.sign()
+  }
+}
+
+fn expected_truck(truck: Truck, lever: Lever, adjustment: Adjustment) -> Truck? {
+  var at = positions(truck), cargo_moment = 0
+  match adjustment {
+    :slide(axles) => for axle in lever.rear.first..=lever.rear.last {
+      at[axle] += if axles.direction == :back { axles.inches } else { -axles.inches }
+    }
+    :shift(cargo) => {
+      cargo_moment = cargo.pounds * cargo.inches * if cargo.direction == :back { 1 } else { -1 }
+    }
+  }
+
+  var spacings = List<Inches>()
+  for axle in 1..at.size { spacings.push(try Inches.of(at[axle] - at[axle - 1])) }
+
+  // The rear support has to balance the load about the front one, as nearly as whole pounds can.
+  (old_arm, pairs) = arm(positions(truck), lever)
+  (new_arm, _) = arm(at, lever)
+  on_rear = truck.weights[lever.rear.first..lever.rear.last + 1].sum()
+  load = on_rear * old_arm + cargo_moment * pairs
+  roughly = load / new_arm - on_rear
+  gained = [roughly - 1, roughly, roughly + 1].min_by(
+    pounds => (((on_rear + pounds) * new_arm - load).abs(), pounds.abs() % 2)
+  ) else panic("three choices")
+
+  var changed = truck.weights.map(weight => Int(weight)), weights = List<Pounds>()
+  deal(edit changed, lever.front, -gained)
+  deal(edit changed, lever.rear, gained)
+  for weight in changed { weights.push(try Pounds.of(weight)) }
+  Truck { weights, spacings }
+}
+
+// Lists a body's slides, and then its shifts, each in the order that they're preferred.
+fn options(body: Body) -> List<List<Adjustment>> {
+  var lists = List<List<Adjustment>>()
+  if body.slider is some(slider) {
+    holes = steps(slider.holes_forward, slider.holes_back)
+    lists.push(holes.map(((n, way)) => slide(way, n * slider.hole_spacing)))
+  }
+
+  if body.cargo is some(cargo) {
+    pieces = steps(cargo.pieces_forward, cargo.pieces_back)
+    lists.push(pieces.map(((n, way)) => shift(way, cargo.distance, n * cargo.piece)))
+  }
+
+  lists
+}
+
+fn first_remedy(case: Case, lever: Lever, adjustments: [Adjustment]) -> Remedy? {
+  for adjustment in adjustments {
+    predicted = expected_truck(case.truck, lever, adjustment) else continue
+    if is_legal(case, predicted) { return Remedy { lever, adjustment, predicted } }
+  }
+
+  none
+}
+
+fn expected_remedies(case: Case, bodies: [Body]) -> List<Remedy> {
+  if is_legal(case, case.truck) { return [] }
+  bodies.flat_map(body => options(body).filter_map(list => first_remedy(case, body.lever, list)))
+}
+
+test "the library's lever predicts what the model's does" {
+  var rng = random.new(3), predicted = 0, impossible = 0
+  for _ in 0..1000 {
+    truck = draw_case(edit rng).truck
+    if truck.weights.size < 2 { continue }
+    body = draw_body(edit rng, truck.weights.size)
+    for adjustments in options(body) {
+      for adjustment in adjustments {
+        expected = expected_truck(truck, body.lever, adjustment)
+        expect body.lever.predict(truck, adjustment) == expected
+        if expected is none { impossible += 1 } else { predicted += 1 }
+      }
+    }
+  }
+
+  expect predicted > 1000 and impossible > 1000
+}
+
+test "each body gets the smallest remedies that the model passes, in order" {
+  var rng = random.new(2), slides = 0, shifts = 0, for_several_bodies = 0
   for _ in 0..3000 {
     case = draw_case(edit rng)
-    if case.truck.weights.size < 2 { continue }
-    excesses = expected_excesses(case) else continue
-    if excesses.is_empty() { continue }
+    if case.truck.weights.size < 2 or expected_excesses(case) is none { continue }
 
-    body = draw_body(edit rng, case.truck.weights.size)
-    Body { lever, slider: some(slider), cargo: some(cargo) } = body else panic("it has both")
-    options: List<List<Adjustment>> = [
-      steps(slider.holes_forward, slider.holes_back)
-        .map(((n, way)) => slide(way, n * slider.hole_spacing)),
-      steps(cargo.pieces_forward, cargo.pieces_back)
-        .map(((n, way)) => shift(way, cargo.distance, n * cargo.piece)),
-    ]
-
-    expected = options.filter_map(adjustments => adjustments.first_where(adjustment => {
-      lever.predict(case.truck, adjustment) is some(predicted) and is_legal(case, predicted)
-    }))
-
-    remedies = judge_with_bodies(case.truck, case.limits, case.permit, [body]).remedies
-    expect remedies.map(remedy => remedy.adjustment) == expected
+    bodies = List.filled_by(draw(edit rng, 1, 3), _ => draw_body(edit rng, case.truck.weights.size))
+    remedies = judge_with_bodies(case.truck, case.limits, case.permit, bodies).remedies
+    expect remedies == expected_remedies(case, bodies)
     for remedy in remedies {
       expect is_legal(case, remedy.predicted) and keeps_balance(case.truck, remedy)
       if remedy.adjustment is :slide(_) { slides += 1 } else { shifts += 1 }
     }
+
+    if remedies.size > 2 { for_several_bodies += 1 }
   }
 
-  expect slides > 50 and shifts > 50
+  expect slides > 50 and shifts > 50 and for_several_bodies > 10
 }
