@@ -3,6 +3,11 @@
 // A trailer, or the bed of a straight truck, is taken to be a rigid beam on two supports. Each
 // support is a run of axles, which acts at their mean position and shares any change evenly.
 
+part lever_lemmas
+
+import ./lever_rules {
+  arm, force, is_prediction, is_slid, is_transferred, nearest, position, share, total_position,
+}
 import ./rules { weighs_the_same }
 import ./truck { Inches, Pounds, Run, Truck }
 
@@ -24,6 +29,10 @@ pub type Adjustment = slide(Slide) | shift(Shift)
 pub fn Lever.predict(self, truck: Truck, adjustment: Adjustment) -> Truck? {
   require truck.has(@rear)
   claim if result is some(after) { weighs_the_same(after, truck) }
+  claim if result is some(after) { is_prediction(after, truck, self, adjustment) }
+  claim every after: Truck {
+    if is_prediction(after, truck, self, adjustment) { result == after }
+  }
 
   claim if adjustment is :shift(_) and result is some(after) { after.spacings == truck.spacings }
 
@@ -62,18 +71,34 @@ fn Lever.scale(self) -> i128 { i128(@front.size()) * @rear.size() }
 
 fn Lever.scaled_length(self, truck: Truck) -> i128 {
   require truck.has(@rear)
+  claim result == arm(truck.spacings, self)
+  claim result >= 1
 
+  spec near = position(truck.spacings, @front.last)
+  spec far = position(truck.spacings, @rear.first)
+  spec fronts = total_position(truck.spacings, @front.first, @front.last + 1)
+  spec rears = total_position(truck.spacings, @rear.first, @rear.last + 1)
+  prove near < far
+  proof means_are_apart(fronts, @front.size(), near, rears, @rear.size(), far)
   sum_positions(truck, @rear) * @front.size() - sum_positions(truck, @front) * @rear.size()
 }
 
 // Adds up the distances of a run's axles from the front of the truck.
 fn sum_positions(truck: Truck, axles: Run) -> i128 {
   require truck.has(axles)
+  claim result == total_position(truck.spacings, axles.first, axles.last + 1)
+  claim result >= axles.size() * position(truck.spacings, axles.first)
+  claim result <= axles.size() * position(truck.spacings, axles.last)
 
-  var position = truck.span(Run { first: 0, last: axles.first }), sum = i128(position)
-  for spacing in truck.spacings[axles.first..axles.last] {
-    position += spacing
-    sum += position
+  var distance = truck.span(Run { first: 0, last: axles.first }), sum = i128(distance)
+  for done, spacing in truck.spacings[axles.first..axles.last] {
+    invariant distance == position(truck.spacings, axles.first + done)
+    invariant sum == total_position(truck.spacings, axles.first, axles.first + done + 1)
+    invariant distance >= position(truck.spacings, axles.first)
+    invariant (done + 1) * position(truck.spacings, axles.first) <= sum <= (done + 1) * distance
+
+    distance += spacing
+    sum += distance
   }
 
   sum
@@ -82,13 +107,35 @@ fn sum_positions(truck: Truck, axles: Run) -> i128 {
 // Returns the force at one support that has this moment about the other, to the nearest pound.
 fn Lever.force_of(self, pound_inches: i128, truck: Truck) -> Int {
   require truck.has(@rear)
+  claim result == force(pound_inches, truck.spacings, self)
 
-  pounds = pound_inches.mul_div(@scale(), @scaled_length(truck), :half_even)
+  pounds = scale_to_nearest(pound_inches, @scale(), @scaled_length(truck))
   Int(pounds else panic("the supports are at least an inch apart"))
+}
+
+fn scale_to_nearest(amount: i128, numerator: i128, denominator: i128) -> i128? {
+  proved require denominator >= 1
+  claim if result is some(n) { n == nearest(amount * numerator, denominator) }
+
+  scaled = try amount.mul_div(numerator, denominator, :half_even)
+  prove -denominator <= 2 * (scaled * denominator - amount * numerator) <= denominator
+  prove 2 * (scaled * denominator - amount * numerator) != denominator or scaled % 2 == 0
+  prove 2 * (scaled * denominator - amount * numerator) != -denominator or scaled % 2 == 0
+  proof is_the_nearest(scaled, amount * numerator, denominator)
+  scaled
 }
 
 fn move_axles(truck: Truck, axles: Run, inches_back: Int) -> Truck? {
   require truck.has(axles) and axles.first > 0
+  claim if result is some(after) {
+    after.weights == truck.weights and is_slid(after.spacings, truck.spacings, axles, inches_back)
+  }
+
+  claim every slid: List<Inches> {
+    if is_slid(slid, truck.spacings, axles, inches_back) {
+      result is some(after) and after.spacings == slid
+    }
+  }
 
   var spacings = copy truck.spacings
   spacings[axles.first - 1] = try Inches.of(spacings[axles.first - 1] + inches_back)
@@ -102,6 +149,15 @@ fn move_axles(truck: Truck, axles: Run, inches_back: Int) -> Truck? {
 // Takes weight off the front support and puts it on the rear, or the reverse if it's negative.
 fn Lever.transfer(self, truck: Truck, pounds: Int) -> Truck? {
   require truck.has(@rear)
+  claim if result is some(after) {
+    after.spacings == truck.spacings and is_transferred(after.weights, truck.weights, self, pounds)
+  }
+
+  claim every weights: List<Pounds> {
+    if is_transferred(weights, truck.weights, self, pounds) {
+      result is some(after) and after.weights == weights
+    }
+  }
 
   lightened = try add_evenly(truck.weights, @front, -pounds)
   Truck { weights: try add_evenly(lightened, @rear, pounds), spacings: truck.spacings }
@@ -114,13 +170,31 @@ fn add_evenly(weights: [Pounds], axles: Run, pounds: Int) -> List<Pounds>? {
     after.size == weights.size and after.sum() == weights.sum() + pounds
   }
 
+  claim if result is some(after) {
+    every axle in 0..weights.size { after[axle] == weights[axle] + share(pounds, axles, axle) }
+  }
+
+  claim if result is none {
+    any axle in axles.first..axles.last + 1 {
+      not 1 <= weights[axle] + share(pounds, axles, axle) <= 2_147_483_647
+    }
+  }
+
   var changed = copy weights, left = pounds
   for axle in axles.first..axles.last + 1 {
     invariant changed.sum() + left == weights.sum() + pounds
+    invariant changed.size == weights.size
+    invariant every other in 0..weights.size {
+      changed[other] == weights[other] + if other < axle { share(pounds, axles, other) } else { 0 }
+    }
 
-    share = left / (axles.last + 1 - axle)
-    changed[axle] = try Pounds.of(changed[axle] + share)
-    left -= share
+    invariant left == undealt(pounds, axles.size(), axle - axles.first)
+
+    proof deal_one(pounds, axles.size(), axle - axles.first)
+    part = left / (axles.last + 1 - axle)
+    prove part == share(pounds, axles, axle)
+    changed[axle] = try Pounds.of(changed[axle] + part)
+    left -= part
   }
 
   changed

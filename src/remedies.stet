@@ -3,6 +3,7 @@
 import ./bodies { Body, Cargo, Slider }
 import ./checks { Check, NotCovered, are_the_checks, list_checks, passes }
 import ./lever { Adjustment, Direction, Lever, Shift, Slide }
+import ./lever_rules { is_prediction }
 import ./limits { Limits }
 import ./permits { Allowance }
 import ./rules { can_make, can_shift, can_slide, cures, weighs_the_same }
@@ -70,7 +71,8 @@ fn find_slide(
 fn find_shift(truck: Truck, lever: Lever, cargo: Cargo, checks: [Check]) -> Remedy? {
   require truck.has(lever.rear)
   claim if result is some(remedy) {
-    weighs_the_same(remedy.predicted, truck)
+    is_prediction(remedy.predicted, truck, lever, remedy.adjustment)
+      and weighs_the_same(remedy.predicted, truck)
       and remedy.predicted.spacings == truck.spacings
       and passes(remedy.predicted, checks)
   }

@@ -4,6 +4,7 @@
 import ./bodies { Body, Cargo, Slider }
 import ./checks { Excess, Limit }
 import ./lever { Adjustment }
+import ./lever_rules { is_prediction }
 import ./limits { LimitKind, Limits, Row }
 import ./permits { Allowance }
 import ./remedies { Remedy }
@@ -197,6 +198,9 @@ pub spec fn weighs_the_same(a: Truck, b: Truck) -> Bool {
   a.weights.size == b.weights.size and a.weights.sum() == b.weights.sum()
 }
 
+// Whether a remedy's predicted truck is the one that its adjustment gives, and is legal.
 pub spec fn cures(remedy: Remedy, truck: Truck, limits: Limits, permit: [Allowance]) -> Bool {
-  weighs_the_same(remedy.predicted, truck) and is_legal(remedy.predicted, limits, permit)
+  is_prediction(remedy.predicted, truck, remedy.lever, remedy.adjustment)
+    and weighs_the_same(remedy.predicted, truck)
+    and is_legal(remedy.predicted, limits, permit)
 }
