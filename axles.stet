@@ -5,6 +5,7 @@ import ./src/checks { Excess, find_excesses, list_checks }
 import ./src/limits { Limits, find_conflict }
 import ./src/permits { Allowance }
 import ./src/remedies { Remedy, find_remedies }
+import ./src/remedy_rules { add_a_body, are_the_remedies }
 import ./src/rules { are_the_excesses, can_make, covers_every_run, cures, is_consistent, is_legal }
 import ./src/truck { Group, Run, Truck }
 
@@ -38,6 +39,7 @@ spec fn is_right(verdict: Verdict, truck: Truck, limits: Limits, permit: [Allowa
   verdict.total_weight == truck.weights.sum()
     and are_the_excesses(verdict.excesses, truck, limits, permit)
     and verdict.excesses.is_empty() == is_legal(truck, limits, permit)
+    and (verdict.remedies.is_empty() or not verdict.excesses.is_empty())
     and every remedy in verdict.remedies { cures(remedy, truck, limits, permit) }
 }
 
@@ -75,6 +77,10 @@ export fn judge_with_bodies(
     }
   }
 
+  claim if succeeds and not is_legal(truck, limits, permit) {
+    are_the_remedies(result.remedies, bodies, truck, limits, permit)
+  }
+
   if find_conflict(limits.group_table) is some(at) { fail :group_row_conflicts(at) }
   if find_conflict(limits.bridge_table) is some(at) { fail :bridge_row_conflicts(at) }
   if bodies.find_where(body => not truck.has(body.lever.rear)) is some(at) {
@@ -88,10 +94,13 @@ export fn judge_with_bodies(
 
   var remedies = List<Remedy>()
   if not excesses.is_empty() {
-    for body in bodies {
+    for done, body in bodies {
+      invariant are_the_remedies(remedies, bodies[..done], truck, limits, permit)
       invariant every remedy in remedies { cures(remedy, truck, limits, permit) }
 
-      remedies.append(find_remedies(truck, body, checks, limits, permit))
+      found = find_remedies(truck, body, checks, limits, permit)
+      proof add_a_body(remedies, found, bodies, done, truck, limits, permit)
+      remedies.append(found)
     }
   }
 

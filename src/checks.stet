@@ -2,7 +2,7 @@
 
 import ./limits { LimitKind, Limits }
 import ./permits { Allowance, relax }
-import ./rules { covers_every_run, governs, is_covered }
+import ./rules { covers_every_run, governs, is_covered, is_legal }
 import ./truck { Inches, Pounds, Run, Truck }
 
 // The lowest of the limits on a run, once the permit has raised those that it names.
@@ -37,6 +37,13 @@ pub spec fn are_the_checks(
   }
 }
 
+pub spec fn is_within(truck: Truck, checks: [Check]) -> Bool {
+  every check in checks {
+    Run { first, last } = check.axles
+    last < truck.weights.size and truck.weights[first..last + 1].sum() <= check.limit.pounds
+  }
+}
+
 // Returns a check for each run, in order of first axle and then of last.
 pub fn list_checks(truck: Truck, limits: Limits, permit: [Allowance]) -> List<Check>
     fails NotCovered {
@@ -68,7 +75,14 @@ pub fn find_excesses(truck: Truck, checks: [Check]) -> List<Excess> {
 }
 
 pub fn passes(truck: Truck, checks: [Check]) -> Bool {
+  claim result == is_within(truck, checks)
+
   checks.all(check => check.excess(truck) is none)
+}
+
+pub proof fn passing_is_legal(truck: Truck, checks: [Check], limits: Limits, permit: [Allowance]) {
+  require are_the_checks(checks, truck.spacings, limits, permit)
+  claim is_within(truck, checks) == is_legal(truck, limits, permit)
 }
 
 fn Check.excess(self, truck: Truck) -> Excess? {

@@ -80,6 +80,8 @@ pub spec fn is_prediction(
   lever: Lever,
   adjustment: Adjustment,
 ) -> Bool {
+  opaque
+
   if lever.rear.last >= truck.weights.size { return false }
   match adjustment {
     :slide(slide) => {

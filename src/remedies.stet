@@ -1,12 +1,12 @@
 // Searches for the smallest adjustments that make an overweight truck legal.
 
 import ./bodies { Body, Cargo, Slider }
-import ./checks { Check, NotCovered, are_the_checks, list_checks, passes }
+import ./checks { Check, NotCovered, are_the_checks, list_checks, passes, passing_is_legal }
 import ./lever { Adjustment, Direction, Lever, Shift, Slide }
-import ./lever_rules { is_prediction }
 import ./limits { Limits }
 import ./permits { Allowance }
-import ./rules { can_make, can_shift, can_slide, cures, weighs_the_same }
+import ./remedy_rules { are_the_best, rank, would_cure }
+import ./rules { can_make, can_shift, can_slide, cures }
 import ./truck { Inches, Pounds, Truck }
 
 // An adjustment that's enough by itself, and the weights and spacings that it should give.
@@ -24,6 +24,7 @@ pub fn find_remedies(
   proved require are_the_checks(checks, truck.spacings, limits, permit)
   claim every remedy in result { cures(remedy, truck, limits, permit) }
   claim every remedy in result { can_make(body, remedy) }
+  claim are_the_best(result, body, truck, limits, permit)
 
   var remedies = List<Remedy>()
   if body.slider is some(slider)
@@ -31,7 +32,8 @@ pub fn find_remedies(
     remedies.push(remedy)
   }
 
-  if body.cargo is some(cargo) and find_shift(truck, body.lever, cargo, checks) is some(remedy) {
+  if body.cargo is some(cargo)
+      and find_shift(truck, body.lever, cargo, checks, limits, permit) is some(remedy) {
     remedies.push(remedy)
   }
 
@@ -53,14 +55,85 @@ fn find_slide(
     remedy.lever == lever and can_slide(slider, remedy.adjustment)
   }
 
+  claim every other: Adjustment {
+    if can_slide(slider, other) and would_cure(other, lever, truck, limits, permit) {
+      result is some(remedy) and rank(remedy.adjustment) <= rank(other)
+    }
+  }
+
   for holes in 1..=max(slider.holes(:forward), slider.holes(:back)) {
+    invariant every other: Adjustment {
+      if can_slide(slider, other) and would_cure(other, lever, truck, limits, permit) {
+        other is :slide(slide) and slide.inches / slider.hole_spacing >= holes
+      }
+    }
+
     inches = try Inches.of(holes * slider.hole_spacing)
     for direction in Direction.all {
       if holes > slider.holes(direction) { continue }
       adjustment = Adjustment.slide(Slide { direction, inches })
-      predicted = lever.predict(truck, adjustment) else continue
-      checks = list_checks(predicted, limits, permit) catch NotCovered(_) { continue }
-      if passes(predicted, checks) { return Remedy { lever, adjustment, predicted } }
+      if try_slide(truck, lever, adjustment, limits, permit) is some(remedy) { return remedy }
+    }
+  }
+
+  none
+}
+
+// Returns none unless the truck is legal after this slide.
+fn try_slide(
+  truck: Truck,
+  lever: Lever,
+  slide: Adjustment,
+  limits: Limits,
+  permit: [Allowance],
+) -> Remedy? {
+  require truck.has(lever.rear)
+  claim (result is not none) == would_cure(slide, lever, truck, limits, permit)
+  claim if result is some(remedy) {
+    remedy.lever == lever and remedy.adjustment == slide and cures(remedy, truck, limits, permit)
+  }
+
+  predicted = try lever.predict(truck, slide)
+  checks = list_checks(predicted, limits, permit) catch NotCovered(_) { return none }
+  proof passing_is_legal(predicted, checks, limits, permit)
+  if passes(predicted, checks) { Remedy { lever, adjustment: slide, predicted } } else { none }
+}
+
+fn find_shift(
+  truck: Truck,
+  lever: Lever,
+  cargo: Cargo,
+  checks: [Check],
+  limits: Limits,
+  permit: [Allowance],
+) -> Remedy? {
+  require truck.has(lever.rear)
+  proved require are_the_checks(checks, truck.spacings, limits, permit)
+  claim if result is some(remedy) { cures(remedy, truck, limits, permit) }
+  claim if result is some(remedy) {
+    remedy.lever == lever and can_shift(cargo, remedy.adjustment)
+  }
+
+  claim every other: Adjustment {
+    if can_shift(cargo, other) and would_cure(other, lever, truck, limits, permit) {
+      result is some(remedy) and rank(remedy.adjustment) <= rank(other)
+    }
+  }
+
+  for pieces in 1..=max(cargo.pieces(:forward), cargo.pieces(:back)) {
+    invariant every other: Adjustment {
+      if can_shift(cargo, other) and would_cure(other, lever, truck, limits, permit) {
+        other is :shift(shift) and shift.pounds / cargo.piece >= pieces
+      }
+    }
+
+    pounds = try Pounds.of(pieces * cargo.piece)
+    for direction in Direction.all {
+      if pieces > cargo.pieces(direction) { continue }
+      adjustment = Adjustment.shift(Shift { direction, inches: cargo.distance, pounds })
+      if try_shift(truck, lever, adjustment, checks, limits, permit) is some(remedy) {
+        return remedy
+      }
     }
   }
 
@@ -68,28 +141,22 @@ fn find_slide(
 }
 
 // A shift leaves the spacings alone, so the truck's checks still apply.
-fn find_shift(truck: Truck, lever: Lever, cargo: Cargo, checks: [Check]) -> Remedy? {
+fn try_shift(
+  truck: Truck,
+  lever: Lever,
+  shift: Adjustment,
+  checks: [Check],
+  limits: Limits,
+  permit: [Allowance],
+) -> Remedy? {
   require truck.has(lever.rear)
+  proved require shift is :shift(_) and are_the_checks(checks, truck.spacings, limits, permit)
+  claim (result is not none) == would_cure(shift, lever, truck, limits, permit)
   claim if result is some(remedy) {
-    is_prediction(remedy.predicted, truck, lever, remedy.adjustment)
-      and weighs_the_same(remedy.predicted, truck)
-      and remedy.predicted.spacings == truck.spacings
-      and passes(remedy.predicted, checks)
+    remedy.lever == lever and remedy.adjustment == shift and cures(remedy, truck, limits, permit)
   }
 
-  claim if result is some(remedy) {
-    remedy.lever == lever and can_shift(cargo, remedy.adjustment)
-  }
-
-  for pieces in 1..=max(cargo.pieces(:forward), cargo.pieces(:back)) {
-    pounds = try Pounds.of(pieces * cargo.piece)
-    for direction in Direction.all {
-      if pieces > cargo.pieces(direction) { continue }
-      adjustment = Adjustment.shift(Shift { direction, inches: cargo.distance, pounds })
-      predicted = lever.predict(truck, adjustment) else continue
-      if passes(predicted, checks) { return Remedy { lever, adjustment, predicted } }
-    }
-  }
-
-  none
+  predicted = try lever.predict(truck, shift)
+  proof passing_is_legal(predicted, checks, limits, permit)
+  if passes(predicted, checks) { Remedy { lever, adjustment: shift, predicted } } else { none }
 }

@@ -188,10 +188,13 @@ pub spec fn can_shift(cargo: Cargo, adjustment: Adjustment) -> Bool {
     and shift.pounds <= cargo.piece * pieces
 }
 
+pub spec fn can_adjust(body: Body, adjustment: Adjustment) -> Bool {
+  (body.slider is some(slider) and can_slide(slider, adjustment))
+    or (body.cargo is some(cargo) and can_shift(cargo, adjustment))
+}
+
 pub spec fn can_make(body: Body, remedy: Remedy) -> Bool {
-  remedy.lever == body.lever
-    and ((body.slider is some(slider) and can_slide(slider, remedy.adjustment))
-      or (body.cargo is some(cargo) and can_shift(cargo, remedy.adjustment)))
+  remedy.lever == body.lever and can_adjust(body, remedy.adjustment)
 }
 
 pub spec fn weighs_the_same(a: Truck, b: Truck) -> Bool {

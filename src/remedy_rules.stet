@@ -1,0 +1,101 @@
+// Which remedies a verdict has to list. Claims are stated in these terms, which share no code with
+// the search.
+
+import ./bodies { Body }
+import ./lever { Adjustment, Lever }
+import ./lever_rules { is_prediction }
+import ./limits { Limits }
+import ./permits { Allowance }
+import ./remedies { Remedy }
+import ./rules { can_adjust, can_make, cures, is_legal }
+import ./truck { Truck }
+
+// Whether an adjustment would make a truck legal.
+pub spec fn would_cure(
+  adjustment: Adjustment,
+  lever: Lever,
+  truck: Truck,
+  limits: Limits,
+  permit: [Allowance],
+) -> Bool {
+  opaque
+
+  any after: Truck {
+    is_prediction(after, truck, lever, adjustment) and is_legal(after, limits, permit)
+  }
+}
+
+pub spec fn is_slide(adjustment: Adjustment) -> Bool { adjustment is :slide(_) }
+
+// A lower rank is better: a shorter slide or a lighter shift, and forward before back.
+pub spec fn rank(adjustment: Adjustment) -> Int {
+  match adjustment {
+    :slide(slide) => 2 * slide.inches + if slide.direction == :back { 1 } else { 0 }
+    :shift(shift) => 2 * shift.pounds + if shift.direction == :back { 1 } else { 0 }
+  }
+}
+
+// Whether these are a body's best slide and then its best shift, with one left out only if none of
+// its kind would work.
+pub spec fn are_the_best(
+  remedies: [Remedy],
+  body: Body,
+  truck: Truck,
+  limits: Limits,
+  permit: [Allowance],
+) -> Bool {
+  opaque
+
+  is_in_order = remedies.size < 2
+    or (remedies.size == 2
+      and is_slide(remedies[0].adjustment)
+      and not is_slide(remedies[1].adjustment))
+
+  is_in_order
+    and (every remedy in remedies {
+      can_make(body, remedy) and cures(remedy, truck, limits, permit)
+    })
+    and every other: Adjustment {
+      if can_adjust(body, other) and would_cure(other, body.lever, truck, limits, permit) {
+        any remedy in remedies {
+          is_slide(remedy.adjustment) == is_slide(other) and rank(remedy.adjustment) <= rank(other)
+        }
+      }
+    }
+}
+
+// Whether these are the best remedies of each body in turn.
+pub spec fn are_the_remedies(
+  remedies: [Remedy],
+  bodies: [Body],
+  truck: Truck,
+  limits: Limits,
+  permit: [Allowance],
+) -> Bool {
+  decreases bodies.size
+
+  last = bodies.last() else return remedies.is_empty()
+  any split in 0..remedies.size + 1 {
+    are_the_remedies(remedies[..split], bodies[..bodies.size - 1], truck, limits, permit)
+      and are_the_best(remedies[split..], last, truck, limits, permit)
+  }
+}
+
+pub proof fn add_a_body(
+  remedies: [Remedy],
+  more: [Remedy],
+  bodies: [Body],
+  done: Int,
+  truck: Truck,
+  limits: Limits,
+  permit: [Allowance],
+) {
+  require 0 <= done < bodies.size
+  require are_the_remedies(remedies, bodies[..done], truck, limits, permit)
+  require are_the_best(more, bodies[done], truck, limits, permit)
+  claim are_the_remedies(remedies + more, bodies[..done + 1], truck, limits, permit)
+
+  prove (remedies + more)[..remedies.size] == remedies
+  prove (remedies + more)[remedies.size..] == more
+  prove bodies[..done + 1][..done] == bodies[..done]
+}
