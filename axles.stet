@@ -6,7 +6,9 @@ import ./src/limits { Limits, find_conflict }
 import ./src/permits { Allowance }
 import ./src/remedies { Remedy, find_remedies }
 import ./src/remedy_rules { add_a_body, are_the_remedies }
-import ./src/rules { are_the_excesses, can_make, covers_every_run, cures, is_consistent, is_legal }
+import ./src/rules {
+  are_in_order, are_the_excesses, can_make, covers_every_run, cures, is_consistent, is_legal,
+}
 import ./src/truck { Group, Run, Truck }
 
 pub data Verdict {
@@ -38,6 +40,7 @@ spec fn can_judge(truck: Truck, limits: Limits) -> Bool {
 spec fn is_right(verdict: Verdict, truck: Truck, limits: Limits, permit: [Allowance]) -> Bool {
   verdict.total_weight == truck.weights.sum()
     and are_the_excesses(verdict.excesses, truck, limits, permit)
+    and are_in_order(verdict.excesses)
     and verdict.excesses.is_empty() == is_legal(truck, limits, permit)
     and (verdict.remedies.is_empty() or not verdict.excesses.is_empty())
     and every remedy in verdict.remedies { cures(remedy, truck, limits, permit) }

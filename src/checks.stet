@@ -2,7 +2,7 @@
 
 import ./limits { LimitKind, Limits }
 import ./permits { Allowance, relax }
-import ./rules { covers_every_run, governs, is_covered, is_legal }
+import ./rules { are_in_order, comes_before, covers_every_run, governs, is_covered, is_legal }
 import ./truck { Inches, Pounds, Run, Truck }
 
 // The lowest of the limits on a run, once the permit has raised those that it names.
@@ -37,6 +37,12 @@ pub spec fn are_the_checks(
   }
 }
 
+pub spec fn are_sorted(checks: [Check]) -> Bool {
+  every later in 0..checks.size {
+    every earlier in 0..later { comes_before(checks[earlier].axles, checks[later].axles) }
+  }
+}
+
 pub spec fn is_within(truck: Truck, checks: [Check]) -> Bool {
   every check in checks {
     Run { first, last } = check.axles
@@ -49,12 +55,19 @@ pub fn list_checks(truck: Truck, limits: Limits, permit: [Allowance]) -> List<Ch
     fails NotCovered {
   claim succeeds == covers_every_run(truck.spacings, limits)
   claim if succeeds { are_the_checks(result, truck.spacings, limits, permit) }
+  claim if succeeds { are_sorted(result) }
 
   var checks = List<Check>()
   for first in 0..truck.weights.size {
     invariant every check in checks { is_right(check, truck.spacings, limits, permit) }
+    invariant are_sorted(checks) and every check in checks { check.axles.first < first }
 
     for last in first..truck.weights.size {
+      invariant are_sorted(checks)
+      invariant every check in checks {
+        check.axles.first < first or (check.axles.first == first and check.axles.last < last)
+      }
+
       invariant every run: Run {
         if truck.has(run) and (run.first < first or (run.first == first and run.last < last)) {
           has_run(checks, run)
@@ -71,6 +84,8 @@ pub fn list_checks(truck: Truck, limits: Limits, permit: [Allowance]) -> List<Ch
 }
 
 pub fn find_excesses(truck: Truck, checks: [Check]) -> List<Excess> {
+  claim if are_sorted(checks) { are_in_order(result) }
+
   checks.filter_map(check => check.excess(truck))
 }
 

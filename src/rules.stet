@@ -123,7 +123,17 @@ pub spec fn is_too_much(
   }
 }
 
-// Whether this is one of the limits on a run, and none is lower.
+// Of two limits that are equally low, the one with the lower number governs.
+pub spec fn precedence(kind: LimitKind) -> Int {
+  match kind {
+    :steer_axle | :axle => 0
+    :group => 1
+    :bridge => 2
+    :gross => 3
+  }
+}
+
+// Whether this is one of the limits on a run, none is lower, and it wins any tie.
 pub spec fn governs(
   limit: Limit,
   spacings: [Inches],
@@ -135,6 +145,12 @@ pub spec fn governs(
     and limit.pounds == permitted(local, limit.kind, run, permit)
     and limit.is_from_permit == (limit.pounds > local)
     and not is_too_much(limit.pounds, spacings, run, limits, permit)
+    and every kind: LimitKind {
+      if precedence(kind) < precedence(limit.kind)
+          and local_limit(spacings, run, kind, limits) is some(other) {
+        permitted(other, kind, run, permit) > limit.pounds
+      }
+    }
 }
 
 pub spec fn is_overweight(truck: Truck, run: Run, limits: Limits, permit: [Allowance]) -> Bool {
@@ -151,6 +167,17 @@ pub spec fn is_overweight(truck: Truck, run: Run, limits: Limits, permit: [Allow
 pub spec fn is_legal(truck: Truck, limits: Limits, permit: [Allowance]) -> Bool {
   covers_every_run(truck.spacings, limits)
     and every run: Run { not is_overweight(truck, run, limits, permit) }
+}
+
+pub spec fn comes_before(a: Run, b: Run) -> Bool {
+  a.first < b.first or (a.first == b.first and a.last < b.last)
+}
+
+// Whether they're in order of first axle and then of last, with no run listed twice.
+pub spec fn are_in_order(excesses: [Excess]) -> Bool {
+  every later in 0..excesses.size {
+    every earlier in 0..later { comes_before(excesses[earlier].axles, excesses[later].axles) }
+  }
 }
 
 // Whether every overweight run is listed, and all that's listed is true.
