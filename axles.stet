@@ -2,10 +2,13 @@
 
 import ./src/bodies { Body, usual_body }
 import ./src/checks { Excess, find_excesses, list_checks }
+import ./src/guess_rules {
+  is_one_group, is_usual_body, is_within_reach, usual_body_is_within_reach,
+}
 import ./src/limits { Limits, find_conflict }
 import ./src/permits { Allowance }
 import ./src/remedies { Remedy, find_remedies }
-import ./src/remedy_rules { add_a_body, are_the_remedies }
+import ./src/remedy_rules { add_a_body, are_the_best, are_the_remedies }
 import ./src/rules {
   are_in_order, are_the_excesses, can_make, covers_every_run, cures, is_consistent, is_legal,
 }
@@ -52,6 +55,20 @@ export fn judge(truck: Truck, limits: Limits, permit: [Allowance]) -> Verdict fa
   claim succeeds == can_judge(truck, limits)
   claim if succeeds { is_right(result, truck, limits, permit) }
   claim if succeeds { result.groups == truck.groups(limits.group_spacing) }
+  claim if succeeds {
+    every remedy in result.remedies { is_within_reach(remedy, truck, limits.group_spacing) }
+  }
+
+  claim if succeeds and not is_legal(truck, limits, permit) {
+    if is_one_group(truck.spacings, limits.group_spacing) {
+      result.remedies.is_empty()
+    } else {
+      any body: Body {
+        is_usual_body(body, truck.spacings, limits.group_spacing)
+          and are_the_best(result.remedies, body, truck, limits, permit)
+      }
+    }
+  }
 
   bodies: List<Body> = if usual_body(truck, limits.group_spacing) is some(body) {
     [body]
@@ -59,7 +76,18 @@ export fn judge(truck: Truck, limits: Limits, permit: [Allowance]) -> Verdict fa
     []
   }
 
-  judge_with_bodies(truck, limits, permit, bodies)
+  verdict = judge_with_bodies(truck, limits, permit, bodies)
+  prove every remedy in verdict.remedies {
+    is_within_reach(remedy, truck, limits.group_spacing)
+  } by {
+    usual_body_is_within_reach(bodies[0], remedy, truck, limits.group_spacing)
+  }
+
+  prove if bodies.size == 1 and not is_legal(truck, limits, permit) {
+    are_the_best(verdict.remedies, bodies[0], truck, limits, permit)
+  }
+
+  verdict
 }
 
 // Does the same as `judge`, for a caller that knows what can move. Each body gets at most one slide

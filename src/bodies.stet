@@ -1,5 +1,6 @@
 // What can be moved on a truck.
 
+import ./guess_rules { is_long, is_one_group, is_usual_body }
 import ./lever { Direction, Lever }
 import ./truck { Inches, Pounds, Run, Truck }
 
@@ -33,6 +34,9 @@ const usual_movable_pounds = 20_000
 
 // Guesses a truck's rearmost body from its spacings. It's none if all the axles are in one group.
 pub fn usual_body(truck: Truck, group_spacing: Inches) -> Body? {
+  claim (result is none) == is_one_group(truck.spacings, group_spacing)
+  claim if result is some(body) { is_usual_body(body, truck.spacings, group_spacing) }
+
   gap = try find_body_gap(truck, group_spacing)
   ahead = truck.groups(group_spacing).first_where(group => group.axles.last == gap)
     else panic("a group ends at each long gap")
@@ -49,6 +53,13 @@ pub fn usual_body(truck: Truck, group_spacing: Inches) -> Body? {
 // Returns the last gap between groups that's at least half as long as the longest. That passes over
 // the gap in a spread tandem, and finds the second trailer of a double.
 fn find_body_gap(truck: Truck, group_spacing: Inches) -> Size? {
+  claim (result is none) == is_one_group(truck.spacings, group_spacing)
+  claim if result is some(gap) {
+    is_long(truck.spacings, gap, group_spacing) and every later in gap + 1..truck.spacings.size {
+      not is_long(truck.spacings, later, group_spacing)
+    }
+  }
+
   longest = try truck.spacings.max()
   truck.spacings.find_last_where(gap => gap > group_spacing and 2 * gap >= longest)
 }

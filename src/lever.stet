@@ -6,7 +6,8 @@
 part lever_lemmas
 
 import ./lever_rules {
-  arm, force, is_prediction, is_slid, is_transferred, nearest, position, share, total_position,
+  arm, force, is_prediction, is_slid, is_transferred, nearest, pairs, position, share,
+  total_position,
 }
 import ./rules { weighs_the_same }
 import ./truck { Inches, Pounds, Run, Truck }
@@ -62,6 +63,7 @@ fn rearward(direction: Direction, inches: Inches) -> Int {
 // Returns the distance between the supports, in whole inches and rounded down.
 pub fn Lever.length(self, truck: Truck) -> Int {
   require truck.has(@rear)
+  claim result == arm(truck.spacings, self) / pairs(self)
 
   Int(@scaled_length(truck) / @scale())
 }
