@@ -2,9 +2,13 @@
 
 import ./axles { judge, judge_with_bodies }
 import ./src/bodies { Body }
+import ./src/lever { Adjustment }
+import ./src/lever_rules { weight_goes_one_way }
 import ./src/limits { Limits }
 import ./src/permits { Allowance }
-import ./src/rules { is_overweight, local_limit }
+import ./src/remedies { Remedy }
+import ./src/remedy_rules { none_would_cure }
+import ./src/rules { can_adjust, is_overweight, local_limit }
 import ./src/truck { Run, Truck }
 
 // A remedy's predicted truck gets a verdict, with the same total and no excess.
@@ -28,6 +32,66 @@ pub fn remedy_passes_when_submitted_again(
   remedy = first.remedies.get(choice) else return true
   again = judge(remedy.predicted, limits, permit) catch _ { return false }
   again.excesses.is_empty() and again.total_weight == first.total_weight
+}
+
+// A remedy takes weight only off one of its supports, and puts it only on the other. Cargo that
+// goes forward, or axles that go back, unload the rear one.
+pub fn remedy_moves_weight_the_right_way(
+  truck: Truck,
+  limits: Limits,
+  permit: [Allowance],
+  bodies: [Body]?,
+  choice: Size,
+  axle: Size,
+) -> Bool {
+  require axle < truck.weights.size
+  claim result
+
+  verdict = (if bodies is some(known) {
+    judge_with_bodies(truck, limits, permit, known)
+  } else {
+    judge(truck, limits, permit)
+  }) catch _ {
+    return true
+  }
+
+  Remedy { lever, adjustment, predicted } = verdict.remedies.get(choice) else return true
+  proof weight_goes_one_way(predicted, truck, lever, adjustment, axle)
+  unloads_rear = match adjustment {
+    :slide(slide) => slide.direction == :back
+    :shift(shift) => shift.direction == :forward
+  }
+
+  (unloaded, loaded) = if unloads_rear {
+    (lever.rear, lever.front)
+  } else {
+    (lever.front, lever.rear)
+  }
+
+  gain = predicted.weights[axle] - truck.weights[axle]
+  (gain >= 0 or unloaded.first <= axle <= unloaded.last)
+    and (gain <= 0 or loaded.first <= axle <= loaded.last)
+}
+
+// An overweight truck isn't sent away with no remedy, if one of its bodies has a slide or a shift
+// whose predicted truck would pass.
+pub fn no_remedy_is_overlooked(
+  truck: Truck,
+  limits: Limits,
+  permit: [Allowance],
+  bodies: [Body],
+  choice: Size,
+  adjustment: Adjustment,
+) -> Bool {
+  require choice < bodies.size
+  claim if can_adjust(bodies[choice], adjustment) { result }
+
+  verdict = judge_with_bodies(truck, limits, permit, bodies) catch _ { return true }
+  if verdict.excesses.is_empty() or not verdict.remedies.is_empty() { return true }
+  proof none_would_cure(verdict.remedies, bodies, choice, adjustment, truck, limits, permit)
+  after = bodies[choice].lever.predict(truck, adjustment) else return true
+  again = judge(after, limits, permit) catch _ { return true }
+  not again.excesses.is_empty()
 }
 
 // A truck that's legal without a permit is legal with any.

@@ -99,3 +99,46 @@ pub spec fn is_prediction(
     }
   }
 }
+
+pub proof fn weight_goes_one_way(
+  after: Truck,
+  truck: Truck,
+  lever: Lever,
+  adjustment: Adjustment,
+  axle: Int,
+) {
+  require is_prediction(after, truck, lever, adjustment), 0 <= axle < truck.weights.size
+
+  spec unloads_rear = (adjustment is :slide(slide) and slide.direction == :back)
+    or (adjustment is :shift(shift) and shift.direction == :forward)
+  spec unloaded = if unloads_rear { lever.rear } else { lever.front }
+  spec loaded = if unloads_rear { lever.front } else { lever.rear }
+  claim after.weights.size == truck.weights.size
+  claim after.weights[axle] >= truck.weights[axle] or unloaded.first <= axle <= unloaded.last
+  claim after.weights[axle] <= truck.weights[axle] or loaded.first <= axle <= loaded.last
+
+  match adjustment {
+    :slide(slide) => {
+      on_rear = truck.weights[lever.rear.first..lever.rear.last + 1].sum()
+      prove on_rear >= 0
+      force_keeps_the_sign(
+        on_rear,
+        toward_rear(slide.direction, slide.inches),
+        after.spacings,
+        lever,
+      )
+    }
+    :shift(shift) => force_keeps_the_sign(
+      shift.pounds,
+      toward_rear(shift.direction, shift.inches),
+      truck.spacings,
+      lever,
+    )
+  }
+}
+
+proof fn force_keeps_the_sign(pounds: Int, inches: Int, spacings: [Inches], lever: Lever) {
+  require pounds >= 0
+  claim if inches >= 0 { force(pounds * inches, spacings, lever) >= 0 }
+  claim if inches <= 0 { force(pounds * inches, spacings, lever) <= 0 }
+}

@@ -99,3 +99,23 @@ pub proof fn add_a_body(
   prove (remedies + more)[remedies.size..] == more
   prove bodies[..done + 1][..done] == bodies[..done]
 }
+
+pub proof fn none_would_cure(
+  remedies: [Remedy],
+  bodies: [Body],
+  at: Int,
+  adjustment: Adjustment,
+  truck: Truck,
+  limits: Limits,
+  permit: [Allowance],
+) {
+  require remedies.is_empty(), are_the_remedies(remedies, bodies, truck, limits, permit)
+  require 0 <= at < bodies.size
+  claim not (can_adjust(bodies[at], adjustment)
+    and would_cure(adjustment, bodies[at].lever, truck, limits, permit))
+  decreases bodies.size
+
+  if at < bodies.size - 1 {
+    none_would_cure(remedies, bodies[..bodies.size - 1], at, adjustment, truck, limits, permit)
+  }
+}
