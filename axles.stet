@@ -10,7 +10,8 @@ import ./src/permits { Allowance }
 import ./src/remedies { Remedy, find_remedies }
 import ./src/remedy_rules { add_a_body, are_the_best, are_the_remedies }
 import ./src/rules {
-  are_in_order, are_the_excesses, can_make, covers_every_run, cures, is_consistent, is_legal,
+  are_in_order, are_the_excesses, can_make, conflicts, covers_every_run, cures, is_consistent,
+  is_covered, is_legal,
 }
 import ./src/truck { Group, Run, Truck }
 
@@ -40,6 +41,17 @@ spec fn can_judge(truck: Truck, limits: Limits) -> Bool {
     and covers_every_run(truck.spacings, limits)
 }
 
+// Whether the run, row or body that a refusal names really has that fault.
+spec fn is_real(problem: Problem, truck: Truck, limits: Limits, bodies: [Body]) -> Bool {
+  match problem {
+    :not_covered(run) =>
+      run.last < truck.weights.size and not is_covered(truck.spacings, run, limits)
+    :group_row_conflicts(at) => conflicts(limits.group_table, at)
+    :bridge_row_conflicts(at) => conflicts(limits.bridge_table, at)
+    :body_not_on_truck(at) => at < bodies.size and bodies[at].lever.rear.last >= truck.weights.size
+  }
+}
+
 spec fn is_right(verdict: Verdict, truck: Truck, limits: Limits, permit: [Allowance]) -> Bool {
   verdict.total_weight == truck.weights.sum()
     and are_the_excesses(verdict.excesses, truck, limits, permit)
@@ -53,6 +65,7 @@ spec fn is_right(verdict: Verdict, truck: Truck, limits: Limits, permit: [Allowa
 // can move. For a truck with no permit, pass an empty one.
 export fn judge(truck: Truck, limits: Limits, permit: [Allowance]) -> Verdict fails Problem {
   claim succeeds == can_judge(truck, limits)
+  claim if fails problem { is_real(problem, truck, limits, []) }
   claim if succeeds { is_right(result, truck, limits, permit) }
   claim if succeeds { result.groups == truck.groups(limits.group_spacing) }
   claim if succeeds {
@@ -100,6 +113,7 @@ export fn judge_with_bodies(
 ) -> Verdict fails Problem {
   claim succeeds
     == (can_judge(truck, limits) and bodies.all(body => body.lever.rear.last < truck.weights.size))
+  claim if fails problem { is_real(problem, truck, limits, bodies) }
   claim if succeeds { is_right(result, truck, limits, permit) }
   claim if succeeds { result.groups == truck.groups(limits.group_spacing) }
   claim if succeeds {

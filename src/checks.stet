@@ -56,6 +56,9 @@ pub fn list_checks(truck: Truck, limits: Limits, permit: [Allowance]) -> List<Ch
   claim succeeds == covers_every_run(truck.spacings, limits)
   claim if succeeds { are_the_checks(result, truck.spacings, limits, permit) }
   claim if succeeds { are_sorted(result) }
+  claim if fails e {
+    e.axles.last < truck.weights.size and not is_covered(truck.spacings, e.axles, limits)
+  }
 
   var checks = List<Check>()
   for first in 0..truck.weights.size {

@@ -1,6 +1,6 @@
 // The local limit tables, and what they allow on a run of axles.
 
-import ./rules { is_consistent, local_limit, table_row }
+import ./rules { conflicts, is_consistent, local_limit, table_row }
 import ./truck { Inches, Pounds, Run, Truck }
 
 // A run can be under several kinds of limit at once. If two are equally low, the earlier kind here
@@ -81,6 +81,7 @@ fn look_up(rows: [Row], axle_count: Int, span: Int) -> Pounds? {
 // and span.
 pub fn find_conflict(rows: [Row]) -> Size? {
   claim (result is none) == is_consistent(rows)
+  claim if result is some(at) { conflicts(rows, at) }
 
   var seen = Map<(Int, Int), Pounds>()
   for at, row in rows {

@@ -97,6 +97,15 @@ pub spec fn is_consistent(rows: [Row]) -> Bool {
   }
 }
 
+// Whether a row gives another limit for an earlier row's axle count and span.
+pub spec fn conflicts(rows: [Row], at: Int) -> Bool {
+  0 <= at < rows.size and any row in rows[..at] {
+    row.axle_count == rows[at].axle_count
+      and row.min_span == rows[at].min_span
+      and row.pounds != rows[at].pounds
+  }
+}
+
 pub spec fn is_covered(spacings: [Inches], run: Run, limits: Limits) -> Bool {
   any kind: LimitKind {
     kind != :gross and local_limit(spacings, run, kind, limits) is not none
