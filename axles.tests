@@ -58,6 +58,21 @@ test "a shift is found even if only one exact amount will do" {
   expect remedies.map(remedy => remedy.adjustment) == [shift(:forward, 450, 1457)]
 }
 
+test "judge slides a trailer by eight holes, and no more" {
+  // Eight holes take 3,627 pounds off a tandem that carries 37,627.
+  remedies = judge(semi([12_000, 10_000, 10_000, 19_000, 18_627]), federal(), []).remedies
+  expect remedies.map(remedy => remedy.adjustment) == [slide(:back, 48), shift(:forward, 450, 3627)]
+
+  too_far = judge(semi([12_000, 10_000, 10_000, 19_000, 18_628]), federal(), []).remedies
+  expect too_far.map(remedy => remedy.adjustment) == [shift(:forward, 450, 3628)]
+}
+
+test "judge shifts 20,000 pounds, and no more" {
+  remedies = judge(semi([12_000, 5000, 5000, 27_000, 27_000]), federal(), []).remedies
+  expect remedies.map(remedy => remedy.adjustment) == [shift(:forward, 450, 20_000)]
+  expect judge(semi([12_000, 5000, 5000, 27_000, 27_001]), federal(), []).remedies.is_empty()
+}
+
 test "an overloaded steer axle on a straight truck is cured by moving cargo back" {
   truck = Truck { weights: [21_000, 13_000, 13_000], spacings: [200, 54] }
   remedies = judge(truck, federal(), []).remedies

@@ -56,3 +56,16 @@ test "the largest numbers don't overflow" {
   direction = each(Direction.all)
   expect lever.predict(truck, each(slide(direction, most), shift(direction, most, most))) is none
 }
+
+test "the largest force doesn't overflow" {
+  // The heaviest axles slide the furthest, and leave the shortest arm.
+  most = 2_147_483_647
+  count = each(1, 2, 1000)
+  truck = Truck {
+    weights: List.filled(count + 1, most),
+    spacings: List.filled_by(count, gap => if gap == 0 { most } else { 1 }),
+  }
+
+  lever = Lever { front: run(0, 0), rear: run(1, count) }
+  expect lever.predict(truck, slide(:forward, most - 1)) is none
+}

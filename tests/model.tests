@@ -341,3 +341,49 @@ test "each body gets the smallest remedies that the model passes, in order" {
 
   expect slides > 50 and shifts > 50 and for_several_bodies > 10
 }
+
+// Follows NOTES.md. It leaves out shifts of over twice the truck's weight, which would tip it.
+fn guessed_body(case: Case) -> Body? {
+  Truck { weights, spacings } = case.truck
+  numbers = group_numbers(case)
+  gap = try List.filled_by(spacings.size, at => at).last_where(at => {
+    numbers[at] != numbers[at + 1] and spacings.all(other => other <= 2 * spacings[at])
+  })
+
+  lever = Lever {
+    front: run(try numbers.find(numbers[gap]), gap),
+    rear: run(gap + 1, spacings.size),
+  }
+
+  holes = [1, 2, 3, 4, 5, 6, 7, 8].count(n => spacings[gap] - 6 * n > case.limits.group_spacing)
+  slider = Slider { hole_spacing: 6, holes_forward: u16(holes), holes_back: 8 }
+  (length, pairs) = arm(positions(case.truck), lever)
+  pieces = u16(2 * weights.sum())
+  Body {
+    lever,
+    slider: if numbers[gap] > 0 { slider } else { none },
+    cargo: Cargo {
+      piece: 1,
+      distance: length / pairs,
+      pieces_forward: pieces,
+      pieces_back: pieces,
+    },
+  }
+}
+
+test "judge suggests the remedies of the body that the model guesses" {
+  var rng = random.new(4), slides = 0, shifts = 0
+  for _ in 0..2000 {
+    case = draw_case(edit rng)
+    if expected_excesses(case) is none { continue }
+
+    bodies: List<Body> = if guessed_body(case) is some(body) { [body] } else { [] }
+    remedies = judge(case.truck, case.limits, case.permit).remedies
+    expect remedies == expected_remedies(case, bodies)
+    for remedy in remedies {
+      if remedy.adjustment is :slide(_) { slides += 1 } else { shifts += 1 }
+    }
+  }
+
+  expect slides > 10 and shifts > 50
+}
