@@ -37,6 +37,12 @@ weigh() {
   weigh 1 99 1 99 1 99 1 99 1 99 1 99 1 99 1 99 1 99 1
   weigh 12000 200
   weigh 12000 tandem=40000
+  weigh 12000 200 17600 52 17600 400 15000 48 15000
+  weigh 12000 200 15000 52 15000 400 18000 48 17000 group:4-5=36000
+  weigh 12000 200 15000 52 15000 400 18000 48 17000 group:2-3=36000 group:3=36000 bridge=99000
+  weigh 21000 200 20500
+  weigh 21000 200 20500 steer=21000 axle=20400
+  weigh 13000 200 17000 52 17000 400 17000 48 17000
 } > dist/station.txt
 diff -u hosts/c/station.expected dist/station.txt
 

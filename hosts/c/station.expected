@@ -58,3 +58,54 @@ usage: station POUNDS [INCHES POUNDS]... [LIMIT[:COUNT|:FIRST-LAST]=POUNDS]...
 Give each axle's weight, with the spacings between them, and then the lines of any permit.
 A LIMIT is steer, axle, group, bridge or gross.
 exit 2
+$ station 12000 200 17600 52 17600 400 15000 48 15000
+Overweight: 77200 lb in all
+Group: axle 1 at 12000 lb
+Group: axles 2-3 at 35200 lb
+Group: axles 4-5 at 30000 lb
+Excess: axles 2-3 at 35200 lb, 1200 lb over the group limit of 34000 lb
+Remedy: slide axles 4-5 forward 18 in
+  predicted: 12000 200 16975 52 16975 382 15625 48 15625
+Remedy: move 1200 lb of cargo back 450 in
+  predicted: 12000 200 17000 52 17000 400 15600 48 15600
+exit 1
+$ station 12000 200 15000 52 15000 400 18000 48 17000 group:4-5=36000
+Legal: 77000 lb in all
+Group: axle 1 at 12000 lb
+Group: axles 2-3 at 30000 lb
+Group: axles 4-5 at 35000 lb
+exit 0
+$ station 12000 200 15000 52 15000 400 18000 48 17000 group:2-3=36000 group:3=36000 bridge=99000
+Overweight: 77000 lb in all
+Group: axle 1 at 12000 lb
+Group: axles 2-3 at 30000 lb
+Group: axles 4-5 at 35000 lb
+Excess: axles 4-5 at 35000 lb, 1000 lb over the group limit of 34000 lb
+Remedy: slide axles 4-5 back 18 in
+  predicted: 12000 200 15673 52 15673 418 17327 48 16327
+Remedy: move 1000 lb of cargo forward 450 in
+  predicted: 12000 200 15500 52 15500 400 17500 48 16500
+exit 1
+$ station 21000 200 20500
+Overweight: 41500 lb in all
+Group: axle 1 at 21000 lb
+Group: axle 2 at 20500 lb
+Excess: axle 1 at 21000 lb, 1000 lb over the steer limit of 20000 lb
+Excess: axle 2 at 20500 lb, 500 lb over the axle limit of 20000 lb
+No slide or load shift was found.
+exit 1
+$ station 21000 200 20500 steer=21000 axle=20400
+Overweight: 41500 lb in all
+Group: axle 1 at 21000 lb
+Group: axle 2 at 20500 lb
+Excess: axle 2 at 20500 lb, 100 lb over the permit's axle limit of 20400 lb
+No slide or load shift was found.
+exit 1
+$ station 13000 200 17000 52 17000 400 17000 48 17000
+Overweight: 81000 lb in all
+Group: axle 1 at 13000 lb
+Group: axles 2-3 at 34000 lb
+Group: axles 4-5 at 34000 lb
+Excess: axles 1-5 at 81000 lb, 1000 lb over the gross limit of 80000 lb
+No slide or load shift was found.
+exit 1
