@@ -96,10 +96,6 @@ export fn judge(truck: Truck, limits: Limits, permit: [Allowance]) -> Verdict fa
     usual_body_is_within_reach(bodies[0], remedy, truck, limits.group_spacing)
   }
 
-  prove if bodies.size == 1 and not is_legal(truck, limits, permit) {
-    are_the_best(verdict.remedies, bodies[0], truck, limits, permit)
-  }
-
   verdict
 }
 

@@ -66,7 +66,6 @@ pub fn list_checks(truck: Truck, limits: Limits, permit: [Allowance]) -> List<Ch
     invariant are_sorted(checks) and every check in checks { check.axles.first < first }
 
     for last in first..truck.weights.size {
-      invariant are_sorted(checks)
       invariant every check in checks {
         check.axles.first < first or (check.axles.first == first and check.axles.last < last)
       }

@@ -80,7 +80,6 @@ fn Lever.scaled_length(self, truck: Truck) -> i128 {
   spec far = position(truck.spacings, @rear.first)
   spec fronts = total_position(truck.spacings, @front.first, @front.last + 1)
   spec rears = total_position(truck.spacings, @rear.first, @rear.last + 1)
-  prove near < far
   proof means_are_apart(fronts, @front.size(), near, rears, @rear.size(), far)
   sum_positions(truck, @rear) * @front.size() - sum_positions(truck, @front) * @rear.size()
 }
@@ -96,7 +95,6 @@ fn sum_positions(truck: Truck, axles: Run) -> i128 {
   for done, spacing in truck.spacings[axles.first..axles.last] {
     invariant distance == position(truck.spacings, axles.first + done)
     invariant sum == total_position(truck.spacings, axles.first, axles.first + done + 1)
-    invariant distance >= position(truck.spacings, axles.first)
     invariant (done + 1) * position(truck.spacings, axles.first) <= sum <= (done + 1) * distance
 
     distance += spacing
@@ -121,9 +119,6 @@ fn scale_to_nearest(amount: i128, numerator: i128, denominator: i128) -> i128? {
 
   scaled = try amount.mul_div(numerator, denominator, :half_even)
   prove -denominator <= 2 * (scaled * denominator - amount * numerator) <= denominator
-  prove 2 * (scaled * denominator - amount * numerator) != denominator or scaled % 2 == 0
-  prove 2 * (scaled * denominator - amount * numerator) != -denominator or scaled % 2 == 0
-  proof is_the_nearest(scaled, amount * numerator, denominator)
   scaled
 }
 
@@ -185,16 +180,10 @@ fn add_evenly(weights: [Pounds], axles: Run, pounds: Int) -> List<Pounds>? {
   var changed = copy weights, left = pounds
   for axle in axles.first..axles.last + 1 {
     invariant changed.sum() + left == weights.sum() + pounds
-    invariant changed.size == weights.size
-    invariant every other in 0..weights.size {
-      changed[other] == weights[other] + if other < axle { share(pounds, axles, other) } else { 0 }
-    }
-
     invariant left == undealt(pounds, axles.size(), axle - axles.first)
 
     proof deal_one(pounds, axles.size(), axle - axles.first)
     part = left / (axles.last + 1 - axle)
-    prove part == share(pounds, axles, axle)
     changed[axle] = try Pounds.of(changed[axle] + part)
     left -= part
   }

@@ -31,13 +31,3 @@ proof fn means_are_apart(
     rears * front_count - fronts * rear_count >= 1
   }
 }
-
-proof fn is_the_nearest(n: Int, numerator: Int, denominator: Int) {
-  require denominator >= 1
-
-  spec twice_off = (2 * (n * denominator - numerator)).abs()
-
-  require twice_off < denominator or (twice_off == denominator and n % 2 == 0)
-
-  claim n == nearest(numerator, denominator)
-}

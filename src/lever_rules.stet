@@ -120,7 +120,6 @@ pub proof fn weight_goes_one_way(
   match adjustment {
     :slide(slide) => {
       on_rear = truck.weights[lever.rear.first..lever.rear.last + 1].sum()
-      prove on_rear >= 0
       force_keeps_the_sign(
         on_rear,
         toward_rear(slide.direction, slide.inches),

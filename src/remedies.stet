@@ -62,6 +62,7 @@ fn find_slide(
   }
 
   for holes in 1..=max(slider.holes(:forward), slider.holes(:back)) {
+    // No shorter slide works.
     invariant every other: Adjustment {
       if can_slide(slider, other) and would_cure(other, lever, truck, limits, permit) {
         other is :slide(slide) and slide.inches / slider.hole_spacing >= holes
@@ -121,6 +122,7 @@ fn find_shift(
   }
 
   for pieces in 1..=max(cargo.pieces(:forward), cargo.pieces(:back)) {
+    // No lighter shift works.
     invariant every other: Adjustment {
       if can_shift(cargo, other) and would_cure(other, lever, truck, limits, permit) {
         other is :shift(shift) and shift.pounds / cargo.piece >= pieces

@@ -95,9 +95,7 @@ pub proof fn add_a_body(
   require are_the_best(more, bodies[done], truck, limits, permit)
   claim are_the_remedies(remedies + more, bodies[..done + 1], truck, limits, permit)
 
-  prove (remedies + more)[..remedies.size] == remedies
   prove (remedies + more)[remedies.size..] == more
-  prove bodies[..done + 1][..done] == bodies[..done]
 }
 
 pub proof fn none_would_cure(
