@@ -37,10 +37,12 @@ SPEC.md is a brief. These are the choices that its owner should look at first.
   unloading aren't suggested, and laws on length or kingpin distance aren't checked.
 - Each body gets its shortest slide and then its lightest shift, and forward wins a tie. A legal truck
   gets none.
-- A transfer is rounded to the nearest pound and shared evenly by a support's axles. No remedy leaves an
-  axle with no weight.
+- A transfer is rounded to the nearest pound, or to the even one on a tie. A support's axles share it
+  evenly, with any odd pounds on the last of them. No remedy leaves an axle with no weight.
 - `judge` guesses one body, across the last gap between groups that's at least half as long as the
   longest gap. It rests on the group ahead of that gap, and on all the axles behind it.
 - That body is assumed to have up to 20,000 pounds of cargo that can go from over one support to over
   the other. Unless it rests on the steer axle, it's also assumed to slide up to eight 6-inch holes each
   way, though never so far that it joins the group ahead.
+- In the example federal tables, any number of axles count as a single axle within 40 inches, and as a
+  tandem within 96.

@@ -64,24 +64,49 @@ Use the `axles_try_` calls, since the plain ones end the process on a bad argume
 A search that finds nothing takes about 5 ms for five axles, 25 ms for 30, and half a second for 100.
 
 ## What's proved
-These hold for every call that returns. src/rules.stet defines their terms, and the claims are in
-axles.stet and proved.stet.
-- Every overweight run is listed. Each excess is real, and has the run's exact weight, its lowest limit
-  and the pounds over that.
+These hold of both `judge` and `judge_with_bodies`, for every call that returns. The claims are in
+axles.stet and proved.stet, and src/rules.stet and the src/*_rules.stet files define their terms.
+
+**Excesses**
+- Every overweight run is listed exactly once, in order of first axle and then of last. Each excess is
+  real, and has the run's exact weight, its lowest limit and the pounds over that. Ties between limits
+  are settled as NOTES.md says.
 - The groups cover the axles in order, and split exactly at the gaps longer than the group spacing.
 - A limit is raised only by an allowance that names it, and only to that allowance's figure. A truck
   that's legal without a permit is legal with any.
+- A verdict is refused exactly when table rows conflict, a run has no limit, or a body isn't on the
+  truck. The row, run or body that's named really has that fault.
+
+**Remedies**
+- A remedy's predicted truck is what the lever model gives for the slide or shift beside it, to the pound
+  and the inch. Axles outside its two supports keep their weights, and only the axles that slide change
+  their places. Moving cargo forward, or axles back, never adds weight to the rear support, and the
+  reverse never adds any to the front one.
 - A remedy keeps the total weight, and its predicted truck has no excess when it's submitted again with
   the same limits and permit. The search checks each candidate on every call, and drops those that fail.
-- A suggested slide or shift stays within the holes and pieces of a body that the caller described.
-- A verdict is refused only if table rows conflict, a run has no limit, or a body isn't on the truck.
+- For an overweight truck, each body in turn gets its shortest slide that works and then its lightest
+  shift, and forward wins a tie. One is left out only if none within that body's holes or pieces would
+  work. Nothing else is listed, and a legal truck gets no remedies.
+- With `judge_with_bodies`, a slide or shift stays within the holes and pieces of a body that the caller
+  described.
+- With `judge`, the body is the one that NOTES.md describes. So a slide moves only the last axles, by
+  whole 6-inch holes and at most 48 inches. It joins or splits no group, and isn't suggested for a body
+  that rests on the steer axle. A shift moves at most 20,000 pounds, and no further than from one
+  support to the other.
+
+## Where the proofs stop
+- They take the caller's tables, permit and bodies as given.
+- Nothing here compares the lever model with a real truck, or shows that a real truck can move what
+  `judge` guesses that it can.
+- They don't show that a call returns. Arguments' ranges and arithmetic overflow are checked at run time,
+  and tested with the largest numbers.
 
 ## What's only tested
-- That a remedy is found if a single slide or shift would work, and that it's the smallest.
-- That the predicted weights follow the lever model, and other axles keep theirs. Nothing here compares
-  the model with a real truck.
-- The guess at what can move, the order of the excesses and that none is repeated, and which run, row
-  or body a refusal names.
-- The C interface, the station and the federal tables.
+- Which fault a refusal names, if there are several.
+- The C interface and the station.
+- The federal tables. hosts/c/test_federal.c compares them with a second statement of the law, at each
+  inch of span up to 105 feet for two to nine axles. Both were written from memory, and neither has been
+  checked against the published text.
 
-Arguments' ranges and arithmetic overflow are checked at run time.
+tests/model.tests also compares verdicts and remedies with a plain model that has its own lever and its
+own guess, in case the code and a claim share a mistake.
