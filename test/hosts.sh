@@ -43,6 +43,8 @@ weigh() {
   weigh 21000 200 20500
   weigh 21000 200 20500 steer=21000 axle=20400
   weigh 13000 200 17000 52 17000 400 17000 48 17000
+  weigh 12000 200 16000 48 16000 48 16000 bridge=99000
+  weigh 12000 200 12000 48 12000 48 12000 group=40000
 } > dist/station.txt
 diff -u hosts/c/station.expected dist/station.txt
 

@@ -109,3 +109,15 @@ Group: axles 4-5 at 34000 lb
 Excess: axles 1-5 at 81000 lb, 1000 lb over the gross limit of 80000 lb
 No slide or load shift was found.
 exit 1
+$ station 12000 200 16000 48 16000 48 16000 bridge=99000
+Overweight: 60000 lb in all
+Group: axle 1 at 12000 lb
+Group: axles 2-4 at 48000 lb
+Excess: axles 2-4 at 48000 lb, 14000 lb over the group limit of 34000 lb
+No slide or load shift was found.
+exit 1
+$ station 12000 200 12000 48 12000 48 12000 group=40000
+Legal: 48000 lb in all
+Group: axle 1 at 12000 lb
+Group: axles 2-4 at 36000 lb
+exit 0
