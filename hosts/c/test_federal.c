@@ -11,11 +11,19 @@ typedef struct {
   int64_t spacings[8];
 } Layout;
 
+// The kinds of limit that a permit names, with a bit for each. It raises them to PERMITTED on every run.
+typedef unsigned Permit;
+
+enum { KIND_COUNT = axles_LimitKind_gross + 1, NO_PERMIT = 0, EVERY_KIND = (1 << KIND_COUNT) - 1 };
+enum { NO_LIMIT = 0, PERMITTED = 500000 };
+
 static axles_Limits limits;
+
+static bool names(Permit permit, axles_LimitKind kind) { return permit >> kind & 1; }
 
 // Returns the limit that the library puts on each run, as found[first][last]. Every axle is given
 // so much weight that every run is an excess.
-static void ask(Layout layout, bool has_gross_permit, int64_t found[9][9]) {
+static void ask(Layout layout, Permit permit, axles_Limit found[9][9]) {
   size_t count = layout.axle_count;
   int64_t weights[9];
   for (size_t i = 0; i < count; i++) weights[i] = 1000000;
@@ -23,26 +31,33 @@ static void ask(Layout layout, bool has_gross_permit, int64_t found[9][9]) {
     .weights = {.data = weights, .size = count},
     .spacings = {.data = layout.spacings, .size = count - 1},
   };
-  axles_Allowance gross = {.kind = axles_LimitKind_gross, .scope = {.kind = axles_Scope_every_run}, .pounds = 500000};
-  axles_AllowanceSlice permit = {.data = &gross, .size = has_gross_permit ? 1 : 0};
+  axles_Allowance allowances[KIND_COUNT];
+  axles_AllowanceSlice lines = {.data = allowances};
+  for (axles_LimitKind kind = 0; kind < KIND_COUNT; kind++) {
+    if (!names(permit, kind)) continue;
+    allowances[lines.size++] =
+      (axles_Allowance){.kind = kind, .scope = {.kind = axles_Scope_every_run}, .pounds = PERMITTED};
+  }
 
-  axles_VerdictOrProblem answer = axles_judge_with_bodies(&truck, &limits, permit, (axles_BodySlice){0});
+  axles_VerdictOrProblem answer = axles_judge_with_bodies(&truck, &limits, lines, (axles_BodySlice){0});
   if (answer.kind != axles_VerdictOrProblem_ok || answer.ok.excesses.size != count * (count + 1) / 2) {
     fprintf(stderr, "test_federal.c: the tables don't limit every run of %zu axles\n", count);
     exit(1);
   }
   for (size_t i = 0; i < answer.ok.excesses.size; i++) {
     axles_Excess excess = answer.ok.excesses.data[i];
-    found[excess.axles.first][excess.axles.last] = excess.limit.pounds;
+    found[excess.axles.first][excess.axles.last] = excess.limit;
   }
   axles_drop_Verdict(&answer.ok);
 }
 
-static void expect_limit(Layout layout, int first, int last, int64_t found, int64_t expected) {
-  if (found == expected) return;
+static void expect_limit(Layout layout, int first, int last, axles_Limit found, axles_Limit expected) {
+  static const char *const kinds[] = {"steer", "axle", "group", "bridge", "gross"};
+  if (found.kind == expected.kind && found.pounds == expected.pounds) return;
   fprintf(stderr, "test_federal.c: with spacings");
   for (int i = 0; i < layout.axle_count - 1; i++) fprintf(stderr, " %" PRId64, layout.spacings[i]);
-  fprintf(stderr, ", axles %d-%d may carry %" PRId64 " lb, and not %" PRId64 "\n", first, last, found, expected);
+  fprintf(stderr, ", axles %d-%d have a %s limit of %" PRId64 " lb, and not a %s limit of %" PRId64 "\n", first, last,
+          kinds[found.kind], found.pounds, kinds[expected.kind], expected.pounds);
   exit(1);
 }
 
@@ -83,10 +98,11 @@ static void test_known_figures(void) {
   };
 
   for (size_t i = 0; i < sizeof cases / sizeof *cases; i++) {
-    int64_t found[9][9];
+    axles_Limit found[9][9];
     int last = cases[i].layout.axle_count - 1;
-    ask(cases[i].layout, false, found);
-    expect_limit(cases[i].layout, 0, last, found[0][last], cases[i].pounds);
+    ask(cases[i].layout, NO_PERMIT, found);
+    axles_Limit whole = found[0][last];
+    expect_limit(cases[i].layout, 0, last, whole, (axles_Limit){.kind = whole.kind, .pounds = cases[i].pounds});
   }
 }
 
@@ -102,12 +118,9 @@ static bool is_close(Layout layout, int gap) {
   return gap >= 0 && gap < layout.axle_count - 1 && layout.spacings[gap] <= 96;
 }
 
-// Returns what the law allows on a run, apart from the gross limit.
-static int64_t law(Layout layout, int first, int last) {
-  int64_t span = 0;
-  for (int gap = first; gap < last; gap++) span += layout.spacings[gap];
-  if (span <= 40) return 20000;
-  if (span <= 96) return 34000;
+static int64_t bridge_law(Layout layout, int first, int last, int64_t span) {
+  // A lone axle, or a pair that counts as a single or a tandem, has only its own limit.
+  if (last == first || (last == first + 1 && span <= 96)) return NO_LIMIT;
 
   // The tables stop at 100 feet.
   int64_t pounds = formula(last - first + 1, span < 1200 ? span / 12 : 100);
@@ -116,19 +129,45 @@ static int64_t law(Layout layout, int first, int last) {
   return are_two_tandems && span >= 432 && pounds < 68000 ? 68000 : pounds;
 }
 
-// A gross permit uncovers the bridge rows that the gross limit would hide.
-static void expect_the_law(Layout layout) {
-  int64_t found[9][9], permitted[9][9];
-  ask(layout, false, found);
-  ask(layout, true, permitted);
+// Returns what one kind of limit allows on a run.
+static int64_t law(Layout layout, int first, int last, axles_LimitKind kind) {
+  int64_t span = 0;
+  for (int gap = first; gap < last; gap++) span += layout.spacings[gap];
+  switch (kind) {
+    case axles_LimitKind_steer_axle: return last == 0 ? 20000 : NO_LIMIT;
+    case axles_LimitKind_axle: return first == last && first > 0 ? 20000 : NO_LIMIT;
+    case axles_LimitKind_group: return first == last || span > 96 ? NO_LIMIT : span > 40 ? 34000 : 20000;
+    case axles_LimitKind_bridge: return bridge_law(layout, first, last, span);
+    default: return last - first + 1 == layout.axle_count ? 80000 : NO_LIMIT;
+  }
+}
+
+static axles_Limit lowest_limit(Layout layout, int first, int last, Permit permit) {
+  axles_Limit lowest = {.pounds = INT64_MAX};
+  for (axles_LimitKind kind = 0; kind < KIND_COUNT; kind++) {
+    int64_t pounds = law(layout, first, last, kind);
+    if (pounds == NO_LIMIT) continue;
+    if (names(permit, kind)) pounds = PERMITTED;
+    if (pounds < lowest.pounds) lowest = (axles_Limit){.kind = kind, .pounds = pounds};
+  }
+  return lowest;
+}
+
+static void expect_the_law_under(Layout layout, Permit permit) {
+  axles_Limit found[9][9];
+  ask(layout, permit, found);
   for (int first = 0; first < layout.axle_count; first++) {
     for (int last = first; last < layout.axle_count; last++) {
-      int64_t pounds = law(layout, first, last);
-      bool is_whole_truck = last - first + 1 == layout.axle_count;
-      expect_limit(layout, first, last, found[first][last], is_whole_truck && pounds > 80000 ? 80000 : pounds);
-      expect_limit(layout, first, last, permitted[first][last], pounds);
+      expect_limit(layout, first, last, found[first][last], lowest_limit(layout, first, last, permit));
     }
   }
+}
+
+// A permit for all the other kinds has to leave each kind in force. That also uncovers the rows that a
+// lower limit would hide.
+static void expect_the_law(Layout layout) {
+  expect_the_law_under(layout, NO_PERMIT);
+  for (int kind = 0; kind < KIND_COUNT; kind++) expect_the_law_under(layout, EVERY_KIND & ~(1 << kind));
 }
 
 // Spreads each number of axles evenly over each span up to 105 feet, an inch at a time.
