@@ -45,4 +45,5 @@ SPEC.md is a brief. These are the choices that its owner should look at first.
   the other. Unless it rests on the steer axle, it's also assumed to slide up to eight 6-inch holes each
   way, though never so far that it joins the group ahead.
 - In the example federal tables, any number of axles count as a single axle within 40 inches, and as a
-  tandem within 96.
+  tandem within 96. Both are group limits, so only a group allowance raises them. The bridge formula
+  applies as well, except to a pair within 96 inches.

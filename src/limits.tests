@@ -27,7 +27,8 @@ test "a row applies from exactly its span" {
   expect limit_on([97], run(0, 1), :group) is none
   expect limit_on([96], run(0, 1), :bridge) is none
   expect limit_on([97], run(0, 1), :bridge) == 38_000
-  expect limit_on([48, 48], run(0, 2), :bridge) == 34_000
+  expect limit_on([48, 48], run(0, 2), :group) == 34_000
+  expect limit_on([48, 47], run(0, 2), :bridge) == 41_000
   expect limit_on([48, 49], run(0, 2), :bridge) == 42_000
   expect limit_on([54, 54], run(0, 2), :bridge) == 42_500
 }

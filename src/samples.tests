@@ -30,17 +30,20 @@ pub fn shift(direction: Direction, inches: Inches, pounds: Pounds) -> Adjustment
 
 // The US Interstate limits, for up to nine axles.
 pub fn federal() -> Limits {
-  var bridge_table = List<Row>()
+  var group_table = List<Row>(), bridge_table = List<Row>()
   for axle_count in 2..=9 {
-    if axle_count > 2 {
-      bridge_table.extend([row(axle_count, 0, 20_000), row(axle_count, 41, 34_000)])
-    }
+    group_table.extend([row(axle_count, 0, 20_000), row(axle_count, 41, 34_000)])
 
-    for feet in 8..=100 {
+    // A longer group has only its bridge limit.
+    group_table.push(row(axle_count, 97, 2_147_483_647))
+
+    // The formula applies to a pair only once it's too long to be a tandem.
+    shortest = if axle_count == 2 { 97 } else { 0 }
+    for feet in shortest / 12..=100 {
       // This is the bridge formula, to the nearest 500 pounds with halves rounded down.
       units =
         (2 * feet * axle_count + axle_count - 2) / (2 * (axle_count - 1)) + 12 * axle_count + 36
-      bridge_table.push(row(axle_count, max(feet * 12, 97), 500 * units))
+      bridge_table.push(row(axle_count, max(feet * 12, shortest), 500 * units))
     }
   }
 
@@ -48,7 +51,7 @@ pub fn federal() -> Limits {
     steer_axle: 20_000,
     axle: 20_000,
     group_spacing: 96,
-    group_table: [row(2, 0, 20_000), row(2, 41, 34_000)],
+    group_table,
     bridge_table,
     two_tandems: TandemException { min_span: 432, pounds: 68_000 },
     gross: 80_000,

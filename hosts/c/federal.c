@@ -1,34 +1,31 @@
 #include "federal.h"
 
-enum { MAX_AXLES = 9, MAX_FEET = 100, TANDEM_INCHES = 96 };
+enum { MAX_AXLES = 9, MAX_FEET = 100, SINGLE_INCHES = 40, TANDEM_INCHES = 96 };
 
 // Returns 500 (LN / (N - 1) + 12N + 36) to the nearest 500 pounds, with halves rounded down.
 static int bridge_formula(int axles, int feet) {
   return 500 * ((2 * feet * axles + axles - 2) / (2 * (axles - 1)) + 12 * axles + 36);
 }
 
-axles_Limits federal_limits(void) {
-  // Two axles within 40 inches count as a single one.
-  static axles_Row group_rows[] = {
-    {.axle_count = 2, .min_span = 0, .pounds = 20000},
-    {.axle_count = 2, .min_span = 41, .pounds = 34000},
-  };
+static axles_Row row(int axles, int min_span, int pounds) {
+  return (axles_Row){.axle_count = axles, .min_span = min_span, .pounds = pounds};
+}
 
-  static axles_Row bridge_rows[MAX_AXLES * MAX_FEET];
-  size_t count = 0;
+axles_Limits federal_limits(void) {
+  static axles_Row group_rows[MAX_AXLES * 3], bridge_rows[MAX_AXLES * (MAX_FEET + 1)];
+  size_t group_count = 0, bridge_count = 0;
   for (int axles = 2; axles <= MAX_AXLES; axles++) {
-    // Any number of axles count as a single one within 40 inches, and as a tandem within 96. For two,
-    // the group table says so.
-    if (axles > 2) {
-      bridge_rows[count++] = (axles_Row){.axle_count = axles, .min_span = 0, .pounds = 20000};
-      bridge_rows[count++] = (axles_Row){.axle_count = axles, .min_span = 41, .pounds = 34000};
-    }
-    for (int feet = 8; feet <= MAX_FEET; feet++) {
-      bridge_rows[count++] = (axles_Row){
-        .axle_count = axles,
-        .min_span = feet == 8 ? TANDEM_INCHES + 1 : feet * 12,
-        .pounds = bridge_formula(axles, feet),
-      };
+    // Any number of axles count as a single one within 40 inches, and as a tandem within 96. A longer
+    // group has only its bridge limit, so the last row allows any weight.
+    group_rows[group_count++] = row(axles, 0, 20000);
+    group_rows[group_count++] = row(axles, SINGLE_INCHES + 1, 34000);
+    group_rows[group_count++] = row(axles, TANDEM_INCHES + 1, INT32_MAX);
+
+    for (int feet = 0; feet <= MAX_FEET; feet++) {
+      // The formula applies to a pair only once it's too long to be a tandem.
+      int min_span = axles == 2 && feet == 8 ? TANDEM_INCHES + 1 : feet * 12;
+      if (axles == 2 && min_span <= TANDEM_INCHES) continue;
+      bridge_rows[bridge_count++] = row(axles, min_span, bridge_formula(axles, feet));
     }
   }
 
@@ -36,8 +33,8 @@ axles_Limits federal_limits(void) {
     .steer_axle = 20000,
     .axle = 20000,
     .group_spacing = TANDEM_INCHES,
-    .group_table = {.data = group_rows, .size = 2},
-    .bridge_table = {.data = bridge_rows, .size = count},
+    .group_table = {.data = group_rows, .size = group_count},
+    .bridge_table = {.data = bridge_rows, .size = bridge_count},
     .two_tandems = {.is_some = true, .value = {.min_span = 36 * 12, .pounds = 68000}},
     .gross = 80000,
   };
