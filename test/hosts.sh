@@ -45,6 +45,7 @@ weigh() {
   weigh 13000 200 17000 52 17000 400 17000 48 17000
   weigh 12000 200 16000 48 16000 48 16000 bridge=99000
   weigh 12000 200 12000 48 12000 48 12000 group=40000
+  weigh 12000 220 14625 52 14625 380 14625 48 14625 210 14625 48 14625 380 14625 48 14625 gross=129000
 } > dist/station.txt
 diff -u hosts/c/station.expected dist/station.txt
 

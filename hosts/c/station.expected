@@ -121,3 +121,11 @@ Legal: 48000 lb in all
 Group: axle 1 at 12000 lb
 Group: axles 2-4 at 36000 lb
 exit 0
+$ station 12000 220 14625 52 14625 380 14625 48 14625 210 14625 48 14625 380 14625 48 14625 gross=129000
+Legal: 129000 lb in all
+Group: axle 1 at 12000 lb
+Group: axles 2-3 at 29250 lb
+Group: axles 4-5 at 29250 lb
+Group: axles 6-7 at 29250 lb
+Group: axles 8-9 at 29250 lb
+exit 0
