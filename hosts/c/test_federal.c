@@ -21,6 +21,8 @@ static axles_Limits limits;
 
 static bool names(Permit permit, axles_LimitKind kind) { return permit >> kind & 1; }
 
+static Permit all_but(axles_LimitKind kind) { return EVERY_KIND & ~(1 << kind); }
+
 // Returns the limit that the library puts on each run, as found[first][last]. Every axle is given
 // so much weight that every run is an excess.
 static void ask(Layout layout, Permit permit, axles_Limit found[9][9]) {
@@ -122,8 +124,7 @@ static int64_t bridge_law(Layout layout, int first, int last, int64_t span) {
   // A lone axle, or a pair that counts as a single or a tandem, has only its own limit.
   if (last == first || (last == first + 1 && span <= 96)) return NO_LIMIT;
 
-  // The tables stop at 100 feet.
-  int64_t pounds = formula(last - first + 1, span < 1200 ? span / 12 : 100);
+  int64_t pounds = formula(last - first + 1, span / 12);
   bool are_two_tandems = last == first + 3 && !is_close(layout, first - 1) && is_close(layout, first) &&
                          !is_close(layout, first + 1) && is_close(layout, first + 2) && !is_close(layout, last);
   return are_two_tandems && span >= 432 && pounds < 68000 ? 68000 : pounds;
@@ -167,16 +168,34 @@ static void expect_the_law_under(Layout layout, Permit permit) {
 // lower limit would hide.
 static void expect_the_law(Layout layout) {
   expect_the_law_under(layout, NO_PERMIT);
-  for (int kind = 0; kind < KIND_COUNT; kind++) expect_the_law_under(layout, EVERY_KIND & ~(1 << kind));
+  for (int kind = 0; kind < KIND_COUNT; kind++) expect_the_law_under(layout, all_but(kind));
 }
 
-// Spreads each number of axles evenly over each span up to 105 feet, an inch at a time.
+static Layout spread(int gaps, int span) {
+  Layout layout = {.axle_count = gaps + 1};
+  for (int gap = 0; gap < gaps; gap++) layout.spacings[gap] = (span + gap) / gaps;
+  return layout;
+}
+
+// Spreads each number of axles evenly over each span up to 200 feet, an inch at a time.
 static void test_every_span(void) {
   for (int gaps = 1; gaps <= 8; gaps++) {
-    for (int span = gaps; span <= 105 * 12; span++) {
-      Layout layout = {.axle_count = gaps + 1};
-      for (int gap = 0; gap < gaps; gap++) layout.spacings[gap] = (span + gap) / gaps;
-      expect_the_law(layout);
+    for (int span = gaps; span <= 200 * 12; span++) expect_the_law(spread(gaps, span));
+  }
+}
+
+// Any table ends somewhere. At every length, its bridge limit has to be no more than the law's, and
+// can be less only if the axles' own limits would stop the truck first.
+static void test_any_length(void) {
+  for (int gaps = 1; gaps <= 8; gaps++) {
+    for (int span = 97; span < 5000 * 12; span += span / 50) {
+      Layout layout = spread(gaps, span);
+      axles_Limit found[9][9];
+      ask(layout, all_but(axles_LimitKind_bridge), found);
+      axles_Limit whole = found[0][gaps], lawful = lowest_limit(layout, 0, gaps, all_but(axles_LimitKind_bridge));
+      if (whole.pounds < 20000 * layout.axle_count || whole.pounds > lawful.pounds) {
+        expect_limit(layout, 0, gaps, whole, lawful);
+      }
     }
   }
 }
@@ -193,6 +212,7 @@ static void test_every_semi(void) {
 int main(void) {
   limits = federal_limits();
   test_known_figures();
+  test_any_length();
   test_every_span();
   test_every_semi();
 }
