@@ -47,3 +47,5 @@ SPEC.md is a brief. These are the choices that its owner should look at first.
 - In the example federal tables, any number of axles count as a single axle within 40 inches, and as a
   tandem within 96. Both are group limits, so only a group allowance raises them. The bridge formula
   applies as well, except to a pair within 96 inches.
+- Those tables go up to nine axles and 200 feet. A longer run gets the bridge limit for 200 feet, which
+  allows 20,000 pounds on every axle, so it's too low only for heavier axles than that.

@@ -106,8 +106,8 @@ axles.stet and proved.stet, and src/rules.stet and the src/*_rules.stet files de
 - Which fault a refusal names, if there are several.
 - The C interface and the station.
 - The federal tables. hosts/c/test_federal.c compares them with a second statement of the law, at each
-  inch of span up to 105 feet for two to nine axles. Both were written from memory, and neither has been
-  checked against the published text.
+  inch of span up to 200 feet for two to nine axles, and for each kind of limit by itself. Both were
+  written from memory, and neither has been checked against the published text.
 
 tests/model.tests also compares verdicts and remedies with a plain model that has its own lever and its
 own guess, in case the code and a claim share a mistake.

@@ -39,7 +39,7 @@ pub fn federal() -> Limits {
 
     // The formula applies to a pair only once it's too long to be a tandem.
     shortest = if axle_count == 2 { 97 } else { 0 }
-    for feet in shortest / 12..=100 {
+    for feet in shortest / 12..=200 {
       // This is the bridge formula, to the nearest 500 pounds with halves rounded down.
       units =
         (2 * feet * axle_count + axle_count - 2) / (2 * (axle_count - 1)) + 12 * axle_count + 36

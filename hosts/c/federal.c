@@ -1,6 +1,7 @@
 #include "federal.h"
 
-enum { MAX_AXLES = 9, MAX_FEET = 100, SINGLE_INCHES = 40, TANDEM_INCHES = 96 };
+// A longer run keeps the limit for MAX_FEET, so that has to allow 20,000 pounds on each of MAX_AXLES.
+enum { MAX_AXLES = 9, MAX_FEET = 200, SINGLE_INCHES = 40, TANDEM_INCHES = 96 };
 
 // Returns 500 (LN / (N - 1) + 12N + 36) to the nearest 500 pounds, with halves rounded down.
 static int bridge_formula(int axles, int feet) {
