@@ -50,3 +50,13 @@ weigh() {
 diff -u hosts/c/station.expected dist/station.txt
 
 weigh 12000 200 0 | tr '\n' ' ' | grep -q "No verdict: .*Pounds.* exit 2"
+
+# A verdict that can't be written is no verdict, whether the truck is legal or not.
+for pounds in 12000 21000; do
+  status=0
+  dist/station $pounds >&- 2> dist/errors.txt || status=$?
+  if [ $status != 2 ] || ! grep -q "No verdict: can't write" dist/errors.txt; then
+    echo "station $pounds exited with $status, though its output was lost"
+    exit 1
+  fi
+done
