@@ -1,5 +1,5 @@
 // A small weigh station, which judges one truck by the federal limits. It numbers axles from 1.
-// It exits with 0 for a legal truck, 1 for an overweight one, and 2 if it has no verdict.
+// It exits with 0 for a legal truck, 1 for an overweight one, and 2 if it can't give a verdict.
 #include <errno.h>
 #include <inttypes.h>
 #include <stdio.h>
@@ -166,5 +166,11 @@ int main(int argc, char **argv) {
     fputs(usage, stderr);
     return NO_VERDICT;
   }
-  return judge(&truck, permit);
+
+  int outcome = judge(&truck, permit);
+  if (fflush(stdout) != 0 || ferror(stdout)) {
+    perror("No verdict: can't write it");
+    return NO_VERDICT;
+  }
+  return outcome;
 }
