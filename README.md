@@ -51,6 +51,8 @@ int main(void) {
 }
 ```
 Use the `axles_try_` calls, since the plain ones end the process on a bad argument, such as a weight of 0.
+Give each call a new heap. A call that's stopped frees every verdict in its heap, and that heap then
+refuses all later calls, even after `axles_free_heap`.
 
 - **Limits** are the caller's: one each for the steer axle, the other axles and the whole truck, a table
   for runs within a group, and a bridge table for any run. The lowest that applies to a run governs it.

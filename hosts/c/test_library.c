@@ -135,6 +135,21 @@ static void test_bad_readings(void) {
   EXPECT(is_rejected(truck, "Truck"));
 }
 
+// README.md tells a station to give each call its own heap, for this reason.
+static void test_bad_reading_costs_only_its_own_heap(void) {
+  int64_t weights[] = {12000, 15000, 15000, 18000, 17000}, misread[] = {12000, 0, 1, 1, 1};
+  axles_Truck good = semi(weights), bad = semi(misread);
+  axles_Heap kept = {0}, lost = {0};
+  axles_VerdictOrProblem earlier, answer;
+  EXPECT(axles_try_judge(&kept, &good, &limits, no_permit, &earlier) == axles_RETURNED);
+  EXPECT(axles_try_judge(&lost, &bad, &limits, no_permit, &answer) == axles_PANICKED);
+  axles_free_heap(&lost);
+  EXPECT(axles_try_judge(&lost, &good, &limits, no_permit, &answer) == axles_HEAP_LOST);
+
+  EXPECT(earlier.ok.excesses.size == 1 && earlier.ok.excesses.data[0].pounds_over == 1000);
+  axles_free_heap(&kept);
+}
+
 static void test_bad_table(void) {
   axles_Row *row = &limits.bridge_table.data[5];
   row->min_span = -row->min_span;
@@ -152,5 +167,6 @@ int main(void) {
   test_long_truck();
   test_missing_table();
   test_bad_readings();
+  test_bad_reading_costs_only_its_own_heap();
   test_bad_table();
 }
