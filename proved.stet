@@ -82,16 +82,16 @@ pub fn no_remedy_is_overlooked(
   bodies: [Body],
   choice: Size,
   adjustment: Adjustment,
-) -> Bool {
+) -> ProofOnly<Bool> {
   require choice < bodies.size
-  claim if can_adjust(bodies[choice], adjustment) { result }
+  claim result
 
-  verdict = judge_with_bodies(truck, limits, permit, bodies) catch _ { return true }
-  if verdict.excesses.is_empty() or not verdict.remedies.is_empty() { return true }
+  verdict = judge_with_bodies(truck, limits, permit, bodies) catch _ { return proof_only(true) }
+  if verdict.excesses.is_empty() or not verdict.remedies.is_empty() { return proof_only(true) }
   proof none_would_cure(verdict.remedies, bodies, choice, adjustment, truck, limits, permit)
-  after = bodies[choice].lever.predict(truck, adjustment) else return true
-  again = judge(after, limits, permit) catch _ { return true }
-  not again.excesses.is_empty()
+  after = bodies[choice].lever.predict(truck, adjustment) else return proof_only(true)
+  again = judge(after, limits, permit) catch _ { return proof_only(true) }
+  proof_only(not (can_adjust(bodies[choice], adjustment) and again.excesses.is_empty()))
 }
 
 // A truck that's legal without a permit is legal with any.
