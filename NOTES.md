@@ -5,11 +5,24 @@ SPEC.md is a brief. These are the choices that its owner should look at first.
 
 - **What can move?** The station passes only weights and spacings, which don't say whether a trailer
   has a slider or where its cargo is. So the library assumes a usual truck, and a caller that knows
-  better can describe the real one.
+  better can describe the real one. The guess can be wrong either way. It asks a dump truck to slide its
+  trailing booster axle, and finds nothing for a double whose first trailer is nose-heavy. The
+  alternative is to suggest nothing unless the caller describes the bodies.
+- **How light may a remedy leave an axle?** One pound, since the library doesn't know what the empty
+  truck weighs. So `12000 200 10000 52 10000 400 21000 48 1100` gets a slide that leaves 35 pounds on its
+  last axle. The alternative is a least weight that the caller gives.
 - **What if the tables say nothing about a run?** The truck gets no verdict, since calling it legal
   would skip a check. The gross limit alone doesn't count as covering a run.
 - **Does a gross permit lift the bridge limit on the whole truck?** No. It has to name both.
 - **Can a permit lower a limit?** No. A figure below the local limit is ignored.
+- **Should an allowance that can't apply be refused?** It does nothing. The station's `axle:4=22000` is
+  one, since it means runs of four axles, and `axle:1=22000` raises every axle but the steer. The
+  alternative is to refuse the first, or to read both as an axle's number.
+- **How far does a group permit reach in the federal tables?** It also raises the 20,000 pounds on axles
+  within 40 inches, which an axle permit doesn't. And a pair within 96 inches has no bridge limit, so it
+  needs no bridge permit. The alternative to each is another permit line.
+- **Is a span rounded to the nearest foot?** The federal tables round down, so five axles at 50 feet 11
+  inches may carry 79,000 pounds. Rounding to the nearest foot would allow 80,000.
 
 ## Rules that must always hold
 1. No overweight run of axles is missed, even on a truck that's under its gross limit.
@@ -46,6 +59,6 @@ SPEC.md is a brief. These are the choices that its owner should look at first.
   way, though never so far that it joins the group ahead.
 - In the example federal tables, any number of axles count as a single axle within 40 inches, and as a
   tandem within 96. Both are group limits, so only a group allowance raises them. The bridge formula
-  applies as well, except to a pair within 96 inches.
+  applies as well, except to a pair within 96 inches, and it counts each axle however close they are.
 - Those tables go up to nine axles and 200 feet. A longer run gets the bridge limit for 200 feet, which
   allows 20,000 pounds on every axle, so it's too low only for heavier axles than that.

@@ -21,7 +21,8 @@ Remedy: slide axles 4-5 back 18 in
 Remedy: move 1000 lb of cargo forward 450 in
   predicted: 12000 200 15500 52 15500 400 17500 48 16500
 ```
-Add `group:4-5=36000` to that command, and the truck has a permit that makes it legal.
+Add `group:4-5=36000` to that command, and the truck has a permit that makes it legal. A lone number
+after the colon counts axles, so `group:2` is every pair, and the fourth axle is `axle:4-4`.
 
 ## Call it
 out/axles.h describes each type. The library numbers axles from 0, and keeps no state.
@@ -64,7 +65,8 @@ refuses all later calls, even after `axles_free_heap`.
   `axles_try_judge` guesses what can move (see NOTES.md). If you know, pass that to
   `axles_try_judge_with_bodies`, where an empty list skips the search.
 
-A search that finds nothing takes about 5 ms for five axles, 25 ms for 30, and half a second for 100.
+A search that finds nothing can take about 5 ms for five axles, 60 ms for 30, a second for 100, and six
+seconds for 200.
 
 ## What's proved
 These hold of both `judge` and `judge_with_bodies`, for every call that returns. The claims are in
