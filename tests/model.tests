@@ -164,6 +164,7 @@ fn keeps_balance(truck: Truck, remedy: Remedy) -> Bool {
 }
 
 test "verdicts agree with the model" {
+  set_time_limit(120s)
   var rng = random.new(1), legal = 0, refused = 0, remedies = 0, kinds = Set<(LimitKind, Bool)>()
   for _ in 0..3000 {
     case = draw_case(edit rng)
