@@ -58,7 +58,8 @@ refuses all later calls, even after `axles_free_heap`.
 - **Limits** are the caller's: one each for the steer axle, the other axles and the whole truck, a table
   for runs within a group, and a bridge table for any run. The lowest that applies to a run governs it.
   A row holds until a longer one takes over, so end a group limit with a row that allows `INT32_MAX`.
-  hosts/c/federal.c builds an example from the US bridge formula. Check it against your own law.
+  hosts/c/federal.c builds an example from the US bridge formula, with spans to the nearest foot. Check
+  it against your own law.
 - **A permit** is a list of allowances. Each raises one kind of limit, on one run, on the runs with a given
   number of axles, or on all of them.
 - **Remedies** come from treating a trailer as a beam on two supports, so reweigh the truck after one.

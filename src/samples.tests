@@ -28,7 +28,8 @@ pub fn shift(direction: Direction, inches: Inches, pounds: Pounds) -> Adjustment
   :shift(Shift { direction, inches, pounds })
 }
 
-// The US Interstate limits, for up to nine axles.
+// The US Interstate limits, for up to nine axles. These round a span down to whole feet, where the
+// station's, in hosts/c/federal.c, go by the nearest foot.
 pub fn federal() -> Limits {
   var group_table = List<Row>(), bridge_table = List<Row>()
   for axle_count in 2..=9 {

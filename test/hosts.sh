@@ -46,6 +46,11 @@ weigh() {
   weigh 12000 200 16000 48 16000 48 16000 bridge=99000
   weigh 12000 200 12000 48 12000 48 12000 group=40000
   weigh 12000 220 14625 52 14625 380 14625 48 14625 210 14625 48 14625 380 14625 48 14625 gross=129000
+
+  # A span goes to the nearest foot, but a tandem still ends at exactly 96 inches.
+  for inches in 174 173; do weigh 12000 $inches 17000 48 17000 336 17000 48 17000; done
+  for inches in 330 329; do weigh 12000 200 17000 48 17000 $inches 17000 48 17000; done
+  for inches in 102 101 96; do weigh 12000 200 19500 $inches 19500; done
 } > dist/station.txt
 diff -u hosts/c/station.expected dist/station.txt
 

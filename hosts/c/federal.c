@@ -8,6 +8,9 @@ static int bridge_formula(int axles, int feet) {
   return 500 * ((2 * feet * axles + axles - 2) / (2 * (axles - 1)) + 12 * axles + 36);
 }
 
+// Returns the shortest span that counts as this many feet, to the nearest foot with six inches rounding up.
+static int shortest_span(int feet) { return feet == 0 ? 0 : feet * 12 - 6; }
+
 static axles_Row row(int axles, int min_span, int pounds) {
   return (axles_Row){.axle_count = axles, .min_span = min_span, .pounds = pounds};
 }
@@ -24,7 +27,7 @@ axles_Limits federal_limits(void) {
 
     for (int feet = 0; feet <= MAX_FEET; feet++) {
       // The formula applies to a pair only once it's too long to be a tandem.
-      int min_span = axles == 2 && feet == 8 ? TANDEM_INCHES + 1 : feet * 12;
+      int min_span = axles == 2 && feet == 8 ? TANDEM_INCHES + 1 : shortest_span(feet);
       if (axles == 2 && min_span <= TANDEM_INCHES) continue;
       bridge_rows[bridge_count++] = row(axles, min_span, bridge_formula(axles, feet));
     }
@@ -36,7 +39,7 @@ axles_Limits federal_limits(void) {
     .group_spacing = TANDEM_INCHES,
     .group_table = {.data = group_rows, .size = group_count},
     .bridge_table = {.data = bridge_rows, .size = bridge_count},
-    .two_tandems = {.is_some = true, .value = {.min_span = 36 * 12, .pounds = 68000}},
+    .two_tandems = {.is_some = true, .value = {.min_span = shortest_span(36), .pounds = 68000}},
     .gross = 80000,
   };
 }

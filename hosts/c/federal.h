@@ -4,7 +4,8 @@
 
 #include "axles.h"
 
-// Returns limits for trucks of up to nine axles. A run of over 200 feet gets the bridge limit for 200.
+// Returns limits for trucks of up to nine axles. The bridge limits take a span to the nearest foot, and a
+// run of over 200 feet gets the limit for 200.
 // The tables are in static memory, which each call writes, so call this before starting any threads.
 axles_Limits federal_limits(void);
 

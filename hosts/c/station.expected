@@ -129,3 +129,53 @@ Group: axles 4-5 at 29250 lb
 Group: axles 6-7 at 29250 lb
 Group: axles 8-9 at 29250 lb
 exit 0
+$ station 12000 174 17000 48 17000 336 17000 48 17000
+Legal: 80000 lb in all
+Group: axle 1 at 12000 lb
+Group: axles 2-3 at 34000 lb
+Group: axles 4-5 at 34000 lb
+exit 0
+$ station 12000 173 17000 48 17000 336 17000 48 17000
+Overweight: 80000 lb in all
+Group: axle 1 at 12000 lb
+Group: axles 2-3 at 34000 lb
+Group: axles 4-5 at 34000 lb
+Excess: axles 1-5 at 80000 lb, 1000 lb over the bridge limit of 79000 lb
+No slide or load shift was found.
+exit 1
+$ station 12000 200 17000 48 17000 330 17000 48 17000
+Legal: 80000 lb in all
+Group: axle 1 at 12000 lb
+Group: axles 2-3 at 34000 lb
+Group: axles 4-5 at 34000 lb
+exit 0
+$ station 12000 200 17000 48 17000 329 17000 48 17000
+Overweight: 80000 lb in all
+Group: axle 1 at 12000 lb
+Group: axles 2-3 at 34000 lb
+Group: axles 4-5 at 34000 lb
+Excess: axles 2-5 at 68000 lb, 2500 lb over the bridge limit of 65500 lb
+No slide or load shift was found.
+exit 1
+$ station 12000 200 19500 102 19500
+Legal: 51000 lb in all
+Group: axle 1 at 12000 lb
+Group: axle 2 at 19500 lb
+Group: axle 3 at 19500 lb
+exit 0
+$ station 12000 200 19500 101 19500
+Overweight: 51000 lb in all
+Group: axle 1 at 12000 lb
+Group: axle 2 at 19500 lb
+Group: axle 3 at 19500 lb
+Excess: axles 2-3 at 39000 lb, 1000 lb over the bridge limit of 38000 lb
+No slide or load shift was found.
+exit 1
+$ station 12000 200 19500 96 19500
+Overweight: 51000 lb in all
+Group: axle 1 at 12000 lb
+Group: axles 2-3 at 39000 lb
+Excess: axles 2-3 at 39000 lb, 5000 lb over the group limit of 34000 lb
+Remedy: move 5000 lb of cargo forward 248 in
+  predicted: 17000 200 17000 96 17000
+exit 1

@@ -75,6 +75,8 @@ static void test_known_figures(void) {
     {{2, {41}}, 34000},
     {{2, {96}}, 34000},
     {{2, {97}}, 38000},
+    {{2, {101}}, 38000},
+    {{2, {102}}, 39000},
     {{2, {108}}, 39000},
     {{2, {120}}, 40000},
     // A tridem. At 9 feet the formula gives 42,750, which is rounded down.
@@ -89,12 +91,16 @@ static void test_known_figures(void) {
     {{4, {144, 48, 48}}, 55500},
     {{5, {96, 48, 48, 48}}, 60500},
     {{6, {48, 48, 48, 48, 48}}, 66000},
-    // Two tandems, on each side of 36 feet, and where the formula passes the exception.
-    {{4, {48, 335, 48}}, 65500},
+    // Two tandems, on each side of 35 feet 6 inches, and where the formula passes the exception.
+    {{4, {48, 329, 48}}, 65500},
+    {{4, {48, 330, 48}}, 68000},
+    {{4, {48, 335, 48}}, 68000},
     {{4, {48, 336, 48}}, 68000},
     {{4, {48, 384, 48}}, 68500},
-    // A five-axle semi needs 51 feet to carry the gross limit, and gains nothing by more.
-    {{5, {179, 48, 336, 48}}, 79000},
+    // A five-axle semi needs 50 feet 6 inches to carry the gross limit, and gains nothing by more.
+    {{5, {173, 48, 336, 48}}, 79000},
+    {{5, {174, 48, 336, 48}}, 80000},
+    {{5, {179, 48, 336, 48}}, 80000},
     {{5, {180, 48, 336, 48}}, 80000},
     {{5, {300, 48, 336, 48}}, 80000},
   };
@@ -124,10 +130,11 @@ static int64_t bridge_law(Layout layout, int first, int last, int64_t span) {
   // A lone axle, or a pair that counts as a single or a tandem, has only its own limit.
   if (last == first || (last == first + 1 && span <= 96)) return NO_LIMIT;
 
-  int64_t pounds = formula(last - first + 1, span / 12);
+  int64_t feet = span / 12 + (span % 12 >= 6);
+  int64_t pounds = formula(last - first + 1, feet);
   bool are_two_tandems = last == first + 3 && !is_close(layout, first - 1) && is_close(layout, first) &&
                          !is_close(layout, first + 1) && is_close(layout, first + 2) && !is_close(layout, last);
-  return are_two_tandems && span >= 432 && pounds < 68000 ? 68000 : pounds;
+  return are_two_tandems && feet >= 36 && pounds < 68000 ? 68000 : pounds;
 }
 
 // Returns what one kind of limit allows on a run.
