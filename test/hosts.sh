@@ -51,10 +51,27 @@ weigh() {
   for inches in 174 173; do weigh 12000 $inches 17000 48 17000 336 17000 48 17000; done
   for inches in 330 329; do weigh 12000 200 17000 48 17000 $inches 17000 48 17000; done
   for inches in 102 101 96; do weigh 12000 200 19500 $inches 19500; done
+
+  # A number is read whole or refused.
+  weigh 12000 200 15000 52 15000 400 18,000 48 17000
+  weigh 12000 200 15000 52 15000 400 18000 48.5 17000
+  weigh 12000 200 15000 52 15000 400 18000 48 17000 group:4-5=36,000
+  weigh 12000 200 99999999999999999999
+
+  # Every excess is stated.
+  weigh 12000 200 21000 52 21000
 } > dist/station.txt
 diff -u hosts/c/station.expected dist/station.txt
 
 weigh 12000 200 0 | tr '\n' ' ' | grep -q "No verdict: .*Pounds.* exit 2"
+
+# The most excesses that the tables can give is one for each of the 45 runs of nine axles.
+weigh 99000 $(for axle in $(seq 2 9); do echo 99 99000; done) |
+  sed -n 's/^Excess: \(.*\) at .*/\1/p' > dist/excesses.txt
+for first in $(seq 1 9); do
+  echo "axle $first"
+  for last in $(seq $((first + 1)) 9); do echo "axles $first-$last"; done
+done | diff -u - dist/excesses.txt
 
 # A verdict that can't be written is no verdict, whether the truck is legal or not.
 for pounds in 12000 21000; do

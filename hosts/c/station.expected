@@ -179,3 +179,33 @@ Excess: axles 2-3 at 39000 lb, 5000 lb over the group limit of 34000 lb
 Remedy: move 5000 lb of cargo forward 248 in
   predicted: 17000 200 17000 96 17000
 exit 1
+$ station 12000 200 15000 52 15000 400 18,000 48 17000
+usage: station POUNDS [INCHES POUNDS]... [LIMIT[:COUNT|:FIRST-LAST]=POUNDS]...
+Give each axle's weight, with the spacings between them, and then the lines of any permit.
+A LIMIT is steer, axle, group, bridge or gross.
+exit 2
+$ station 12000 200 15000 52 15000 400 18000 48.5 17000
+usage: station POUNDS [INCHES POUNDS]... [LIMIT[:COUNT|:FIRST-LAST]=POUNDS]...
+Give each axle's weight, with the spacings between them, and then the lines of any permit.
+A LIMIT is steer, axle, group, bridge or gross.
+exit 2
+$ station 12000 200 15000 52 15000 400 18000 48 17000 group:4-5=36,000
+usage: station POUNDS [INCHES POUNDS]... [LIMIT[:COUNT|:FIRST-LAST]=POUNDS]...
+Give each axle's weight, with the spacings between them, and then the lines of any permit.
+A LIMIT is steer, axle, group, bridge or gross.
+exit 2
+$ station 12000 200 99999999999999999999
+usage: station POUNDS [INCHES POUNDS]... [LIMIT[:COUNT|:FIRST-LAST]=POUNDS]...
+Give each axle's weight, with the spacings between them, and then the lines of any permit.
+A LIMIT is steer, axle, group, bridge or gross.
+exit 2
+$ station 12000 200 21000 52 21000
+Overweight: 54000 lb in all
+Group: axle 1 at 12000 lb
+Group: axles 2-3 at 42000 lb
+Excess: axles 1-3 at 54000 lb, 2500 lb over the bridge limit of 51500 lb
+Excess: axle 2 at 21000 lb, 1000 lb over the axle limit of 20000 lb
+Excess: axles 2-3 at 42000 lb, 8000 lb over the group limit of 34000 lb
+Excess: axle 3 at 21000 lb, 1000 lb over the axle limit of 20000 lb
+No slide or load shift was found.
+exit 1
