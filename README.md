@@ -22,7 +22,9 @@ Remedy: move 1000 lb of cargo forward 450 in
   predicted: 12000 200 15500 52 15500 400 17500 48 16500
 ```
 Add `group:4-5=36000` to that command, and the truck has a permit that makes it legal. A lone number
-after the colon counts axles, so `group:2` is every pair, and the fourth axle is `axle:4-4`.
+after the colon counts axles, so `group:2` is every pair, and the fourth axle is `axle:4-4`. The station
+refuses a line that can't apply, such as `axle:4=22000` or `gross:2-5=90000`, and says why. NOTES.md has
+the rules.
 
 ## Call it
 out/axles.h describes each type. The library numbers axles from 0, and keeps no state.

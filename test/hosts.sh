@@ -60,6 +60,23 @@ weigh() {
 
   # Every excess is stated.
   weigh 12000 200 21000 52 21000
+
+  # A permit line that can't apply is refused, unless it's only a count that doesn't fit this truck.
+  spread="12000 200 15000 52 15000 400 21000 121 15000"
+  weigh $spread axle:4=22000
+  weigh $spread axle:4-4=22000 bridge:7=99000
+  weigh $spread axle=22000
+  weigh 12000 200 21500 axle:1=22000
+  weigh 21000 200 15000 axle:1-1=22000
+  weigh 21000 200 15000 steer:1-1=22000
+  for line in axle:4-5=22000 steer:2-2=22000 group:5-6=36000 group:5-4=36000 group:0-1=36000 group:0=36000 \
+    group:1=30000 bridge:4-4=30000 gross:2-5=90000; do
+    weigh $spread $line
+  done
+
+  # The first argument that's at fault is reported, even if the truck has no need of a permit.
+  weigh 12000 200 15000 axle=22000 steer:1=22000 gross:1-1=90000 tandem=40000
+  weigh 12000 2,00 15000 axle:2-2=22000
 } > dist/station.txt
 diff -u hosts/c/station.expected dist/station.txt
 

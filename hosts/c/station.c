@@ -69,6 +69,52 @@ static bool parse_allowance(const char *text, axles_Allowance *allowance) {
          read_word(&text, "=") && parse_number(text, &allowance->pounds);
 }
 
+// Each `_fault` function says why a permit line is refused, or returns NULL. The library would ignore such
+// a line, or apply it to axles that the officer didn't mean. None looks at weights or spacings, so the
+// lines that are accepted for a truck are accepted for its remedies too.
+static const char *count_fault(axles_LimitKind kind, int64_t count) {
+  if (kind == axles_LimitKind_steer_axle || kind == axles_LimitKind_axle) {
+    return "A lone number is a count of axles. Name one axle as in axle:4-4, or the front one as steer:1-1.";
+  }
+  if (count == 0) return "A count of axles can't be 0.";
+  if (count == 1 && kind != axles_LimitKind_gross) return "A group or bridge limit needs two or more axles.";
+  return NULL;
+}
+
+static const char *run_fault(axles_LimitKind kind, axles_Run run, int64_t axle_count) {
+  if (run.first > run.last) return "The run is backward. Give its front axle first.";
+  if (run.first < 0) return "There's no axle 0. The front axle is 1.";
+  if (run.last >= axle_count) return "This truck doesn't have that many axles.";
+
+  switch (kind) {
+    case axles_LimitKind_steer_axle:
+      return run.last == 0 ? NULL : "A steer limit is only for the front axle, as in steer:1-1.";
+    case axles_LimitKind_axle:
+      if (run.first != run.last) return "An axle limit is for one axle. Give each its own line, as in axle:4-4.";
+      return run.first > 0 ? NULL : "The front axle has the steer limit. Name it as steer:1-1.";
+    case axles_LimitKind_gross:
+      return run.first == 0 && run.last == axle_count - 1 ? NULL : "A gross limit is only for the whole truck.";
+    default:
+      return run.first != run.last ? NULL : "A group or bridge limit needs two or more axles.";
+  }
+}
+
+static const char *scope_fault(axles_LimitKind kind, axles_Scope scope, int64_t axle_count) {
+  if (scope.kind == axles_Scope_axle_count) return count_fault(kind, scope.axle_count);
+  if (scope.kind == axles_Scope_only) return run_fault(kind, scope.only, axle_count);
+  return NULL;
+}
+
+static int refuse_line(const char *line, const char *fault) {
+  fprintf(stderr, "No verdict: the permit line \"%s\" is refused.\n%s\n", line, fault);
+  return NO_VERDICT;
+}
+
+static int print_usage(void) {
+  fputs(usage, stderr);
+  return NO_VERDICT;
+}
+
 static void print_run(FILE *out, axles_Run run) {
   if (run.first == run.last) fprintf(out, "axle %" PRId64, run.first + 1);
   else fprintf(out, "axles %" PRId64 "-%" PRId64, run.first + 1, run.last + 1);
@@ -160,11 +206,15 @@ int main(int argc, char **argv) {
     if (at % 2 == 1) weights[truck.weights.size++] = number;
     else spacings[truck.spacings.size++] = number;
   }
-  for (; at < argc && parse_allowance(argv[at], &allowances[permit.size]); at++) permit.size++;
+  if (truck.weights.size != truck.spacings.size + 1) return print_usage();
 
-  if (at < argc || truck.weights.size != truck.spacings.size + 1) {
-    fputs(usage, stderr);
-    return NO_VERDICT;
+  int64_t axle_count = truck.weights.size;
+  for (; at < argc; at++) {
+    axles_Allowance line;
+    if (!parse_allowance(argv[at], &line)) return print_usage();
+    const char *fault = scope_fault(line.kind, line.scope, axle_count);
+    if (fault) return refuse_line(argv[at], fault);
+    allowances[permit.size++] = line;
   }
 
   int outcome = judge(&truck, permit);

@@ -209,3 +209,79 @@ Excess: axles 2-3 at 42000 lb, 8000 lb over the group limit of 34000 lb
 Excess: axle 3 at 21000 lb, 1000 lb over the axle limit of 20000 lb
 No slide or load shift was found.
 exit 1
+$ station 12000 200 15000 52 15000 400 21000 121 15000 axle:4=22000
+No verdict: the permit line "axle:4=22000" is refused.
+A lone number is a count of axles. Name one axle as in axle:4-4, or the front one as steer:1-1.
+exit 2
+$ station 12000 200 15000 52 15000 400 21000 121 15000 axle:4-4=22000 bridge:7=99000
+Legal: 78000 lb in all
+Group: axle 1 at 12000 lb
+Group: axles 2-3 at 30000 lb
+Group: axle 4 at 21000 lb
+Group: axle 5 at 15000 lb
+exit 0
+$ station 12000 200 15000 52 15000 400 21000 121 15000 axle=22000
+Legal: 78000 lb in all
+Group: axle 1 at 12000 lb
+Group: axles 2-3 at 30000 lb
+Group: axle 4 at 21000 lb
+Group: axle 5 at 15000 lb
+exit 0
+$ station 12000 200 21500 axle:1=22000
+No verdict: the permit line "axle:1=22000" is refused.
+A lone number is a count of axles. Name one axle as in axle:4-4, or the front one as steer:1-1.
+exit 2
+$ station 21000 200 15000 axle:1-1=22000
+No verdict: the permit line "axle:1-1=22000" is refused.
+The front axle has the steer limit. Name it as steer:1-1.
+exit 2
+$ station 21000 200 15000 steer:1-1=22000
+Legal: 36000 lb in all
+Group: axle 1 at 21000 lb
+Group: axle 2 at 15000 lb
+exit 0
+$ station 12000 200 15000 52 15000 400 21000 121 15000 axle:4-5=22000
+No verdict: the permit line "axle:4-5=22000" is refused.
+An axle limit is for one axle. Give each its own line, as in axle:4-4.
+exit 2
+$ station 12000 200 15000 52 15000 400 21000 121 15000 steer:2-2=22000
+No verdict: the permit line "steer:2-2=22000" is refused.
+A steer limit is only for the front axle, as in steer:1-1.
+exit 2
+$ station 12000 200 15000 52 15000 400 21000 121 15000 group:5-6=36000
+No verdict: the permit line "group:5-6=36000" is refused.
+This truck doesn't have that many axles.
+exit 2
+$ station 12000 200 15000 52 15000 400 21000 121 15000 group:5-4=36000
+No verdict: the permit line "group:5-4=36000" is refused.
+The run is backward. Give its front axle first.
+exit 2
+$ station 12000 200 15000 52 15000 400 21000 121 15000 group:0-1=36000
+No verdict: the permit line "group:0-1=36000" is refused.
+There's no axle 0. The front axle is 1.
+exit 2
+$ station 12000 200 15000 52 15000 400 21000 121 15000 group:0=36000
+No verdict: the permit line "group:0=36000" is refused.
+A count of axles can't be 0.
+exit 2
+$ station 12000 200 15000 52 15000 400 21000 121 15000 group:1=30000
+No verdict: the permit line "group:1=30000" is refused.
+A group or bridge limit needs two or more axles.
+exit 2
+$ station 12000 200 15000 52 15000 400 21000 121 15000 bridge:4-4=30000
+No verdict: the permit line "bridge:4-4=30000" is refused.
+A group or bridge limit needs two or more axles.
+exit 2
+$ station 12000 200 15000 52 15000 400 21000 121 15000 gross:2-5=90000
+No verdict: the permit line "gross:2-5=90000" is refused.
+A gross limit is only for the whole truck.
+exit 2
+$ station 12000 200 15000 axle=22000 steer:1=22000 gross:1-1=90000 tandem=40000
+No verdict: the permit line "steer:1=22000" is refused.
+A lone number is a count of axles. Name one axle as in axle:4-4, or the front one as steer:1-1.
+exit 2
+$ station 12000 2,00 15000 axle:2-2=22000
+usage: station POUNDS [INCHES POUNDS]... [LIMIT[:COUNT|:FIRST-LAST]=POUNDS]...
+Give each axle's weight, with the spacings between them, and then the lines of any permit.
+A LIMIT is steer, axle, group, bridge or gross.
+exit 2
