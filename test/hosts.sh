@@ -77,6 +77,16 @@ weigh() {
   # The first argument that's at fault is reported, even if the truck has no need of a permit.
   weigh 12000 200 15000 axle=22000 steer:1=22000 gross:1-1=90000 tandem=40000
   weigh 12000 2,00 15000 axle:2-2=22000
+  weigh 12000 200 15000 group=0 axle:2=22000
+
+  # No figure, axle or count is left for the library to reject in its own words.
+  for figure in 0 -5 "" 2147483648 99999999999999999999; do weigh $spread group=$figure; done
+  weigh $spread bridge:7=0
+  weigh 21000 steer=1 steer=2147483647
+  for huge in 9223372036854775807 99999999999999999999; do
+    weigh 21000 axle:$huge-$huge=22000
+    weigh 21000 gross:$huge=22000
+  done
 } > dist/station.txt
 diff -u hosts/c/station.expected dist/station.txt
 

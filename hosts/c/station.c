@@ -28,13 +28,14 @@ static bool read_word(const char **text, const char *word) {
   return true;
 }
 
+// A number that's too large is read as INT64_MAX, and sets errno. That's more axles than any truck has.
 static bool read_number(const char **text, int64_t *number) {
   if (**text < '0' || **text > '9') return false;
   char *end;
   errno = 0;
   *number = strtoll(*text, &end, 10);
   *text = end;
-  return errno == 0;
+  return true;
 }
 
 static bool read_kind(const char **text, axles_LimitKind *kind) {
@@ -60,13 +61,18 @@ static bool read_scope(const char **text, axles_Scope *scope) {
   return true;
 }
 
-static bool parse_number(const char *text, int64_t *number) {
-  return read_number(&text, number) && *text == '\0';
+// Reads a permit line as far as its figure.
+static bool read_limit(const char **text, axles_Allowance *allowance) {
+  return read_kind(text, &allowance->kind) && read_scope(text, &allowance->scope) && read_word(text, "=");
 }
 
-static bool parse_allowance(const char *text, axles_Allowance *allowance) {
-  return read_kind(&text, &allowance->kind) && read_scope(&text, &allowance->scope) &&
-         read_word(&text, "=") && parse_number(text, &allowance->pounds);
+static bool parse_number(const char *text, int64_t *number) {
+  return read_number(&text, number) && *text == '\0' && errno == 0;
+}
+
+// The range is that of the library's Pounds.
+static bool parse_figure(const char *text, int64_t *pounds) {
+  return parse_number(text, pounds) && *pounds >= 1 && *pounds <= INT32_MAX;
 }
 
 // Each `_fault` function says why a permit line is refused, or returns NULL. The library would ignore such
@@ -211,9 +217,16 @@ int main(int argc, char **argv) {
   int64_t axle_count = truck.weights.size;
   for (; at < argc; at++) {
     axles_Allowance line;
-    if (!parse_allowance(argv[at], &line)) return print_usage();
+    const char *text = argv[at];
+    if (!read_limit(&text, &line)) return print_usage();
     const char *fault = scope_fault(line.kind, line.scope, axle_count);
     if (fault) return refuse_line(argv[at], fault);
+    if (!parse_figure(text, &line.pounds)) {
+      return refuse_line(argv[at], "The figure has to be from 1 to 2147483647 pounds, in digits alone.");
+    }
+
+    // A line for more axles than the truck has does nothing, and its count may be too large for the library.
+    if (line.scope.kind == axles_Scope_axle_count && line.scope.axle_count > axle_count) continue;
     allowances[permit.size++] = line;
   }
 

@@ -190,9 +190,8 @@ Give each axle's weight, with the spacings between them, and then the lines of a
 A LIMIT is steer, axle, group, bridge or gross.
 exit 2
 $ station 12000 200 15000 52 15000 400 18000 48 17000 group:4-5=36,000
-usage: station POUNDS [INCHES POUNDS]... [LIMIT[:COUNT|:FIRST-LAST]=POUNDS]...
-Give each axle's weight, with the spacings between them, and then the lines of any permit.
-A LIMIT is steer, axle, group, bridge or gross.
+No verdict: the permit line "group:4-5=36,000" is refused.
+The figure has to be from 1 to 2147483647 pounds, in digits alone.
 exit 2
 $ station 12000 200 99999999999999999999
 usage: station POUNDS [INCHES POUNDS]... [LIMIT[:COUNT|:FIRST-LAST]=POUNDS]...
@@ -285,3 +284,55 @@ usage: station POUNDS [INCHES POUNDS]... [LIMIT[:COUNT|:FIRST-LAST]=POUNDS]...
 Give each axle's weight, with the spacings between them, and then the lines of any permit.
 A LIMIT is steer, axle, group, bridge or gross.
 exit 2
+$ station 12000 200 15000 group=0 axle:2=22000
+No verdict: the permit line "group=0" is refused.
+The figure has to be from 1 to 2147483647 pounds, in digits alone.
+exit 2
+$ station 12000 200 15000 52 15000 400 21000 121 15000 group=0
+No verdict: the permit line "group=0" is refused.
+The figure has to be from 1 to 2147483647 pounds, in digits alone.
+exit 2
+$ station 12000 200 15000 52 15000 400 21000 121 15000 group=-5
+No verdict: the permit line "group=-5" is refused.
+The figure has to be from 1 to 2147483647 pounds, in digits alone.
+exit 2
+$ station 12000 200 15000 52 15000 400 21000 121 15000 group=
+No verdict: the permit line "group=" is refused.
+The figure has to be from 1 to 2147483647 pounds, in digits alone.
+exit 2
+$ station 12000 200 15000 52 15000 400 21000 121 15000 group=2147483648
+No verdict: the permit line "group=2147483648" is refused.
+The figure has to be from 1 to 2147483647 pounds, in digits alone.
+exit 2
+$ station 12000 200 15000 52 15000 400 21000 121 15000 group=99999999999999999999
+No verdict: the permit line "group=99999999999999999999" is refused.
+The figure has to be from 1 to 2147483647 pounds, in digits alone.
+exit 2
+$ station 12000 200 15000 52 15000 400 21000 121 15000 bridge:7=0
+No verdict: the permit line "bridge:7=0" is refused.
+The figure has to be from 1 to 2147483647 pounds, in digits alone.
+exit 2
+$ station 21000 steer=1 steer=2147483647
+Legal: 21000 lb in all
+Group: axle 1 at 21000 lb
+exit 0
+$ station 21000 axle:9223372036854775807-9223372036854775807=22000
+No verdict: the permit line "axle:9223372036854775807-9223372036854775807=22000" is refused.
+This truck doesn't have that many axles.
+exit 2
+$ station 21000 gross:9223372036854775807=22000
+Overweight: 21000 lb in all
+Group: axle 1 at 21000 lb
+Excess: axle 1 at 21000 lb, 1000 lb over the steer limit of 20000 lb
+No slide or load shift was found.
+exit 1
+$ station 21000 axle:99999999999999999999-99999999999999999999=22000
+No verdict: the permit line "axle:99999999999999999999-99999999999999999999=22000" is refused.
+This truck doesn't have that many axles.
+exit 2
+$ station 21000 gross:99999999999999999999=22000
+Overweight: 21000 lb in all
+Group: axle 1 at 21000 lb
+Excess: axle 1 at 21000 lb, 1000 lb over the steer limit of 20000 lb
+No slide or load shift was found.
+exit 1
