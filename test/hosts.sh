@@ -17,6 +17,7 @@ compile test_federal
 dist/test_federal
 
 compile station
+sh hosts/c/test_station.sh dist/station dist
 
 # Prints a command, what the station says to it, and how it exits.
 weigh() {

@@ -1,0 +1,127 @@
+#!/bin/sh
+# Tests the station's rules for permit lines. It takes the built station, and a folder to write in.
+set -eu
+station=$1 scratch=$2
+
+fail() {
+  echo "test_station.sh: $*" >&2
+  exit 1
+}
+
+# Runs the station, and leaves what it did in $status, out.txt and err.txt.
+run() {
+  status=0
+  "$station" "$@" > "$scratch/out.txt" 2> "$scratch/err.txt" || status=$?
+}
+
+# Prints a truck of $1 axles, $2 inches apart, with $3 pounds on each.
+truck() { echo "$3" $(for axle in $(seq 2 "$1"); do echo "$2 $3"; done); }
+
+expect_refusal_of() {
+  [ $status = 2 ] && [ ! -s "$scratch/out.txt" ] && grep -qF "\"$1\"" "$scratch/err.txt" ||
+    fail "$1 exits with $status, and not with a refusal that quotes it"
+}
+
+# Tries every line of one kind on $1 axles, and prints each that's accepted with the runs that it raises.
+# Every run of the heavy truck is an excess, so the station states each run's limit. The other kinds of
+# limit are raised so that they don't hide this one, but by less, so that raising them further would show.
+try_every_line() {
+  axles=$1 kind=$2
+  if [ $kind = group ]; then near=30 other=100; else near=100 other=30; fi
+  heavy="$(truck $axles $near 1000000) $(printf '%s=400000\n' steer axle group bridge gross | grep -v $kind)"
+  light=$(truck $axles $other 1000)
+  run $heavy
+  mv "$scratch/out.txt" "$scratch/before.txt"
+
+  numbers=$(seq 0 $((axles + 1)))
+  scopes=$(for first in $numbers; do echo ":$first"; for last in $numbers; do echo ":$first-$last"; done; done)
+  for scope in "" $scopes; do
+    line=$kind$scope=500000
+    run $heavy $line
+    if [ $status = 1 ]; then
+      echo "$kind$scope raises" $(diff "$scratch/before.txt" "$scratch/out.txt" | awk '$1 == ">" { print $4 }')
+      run $light $line
+      [ $status = 0 ] || fail "$line is accepted only for some weights or spacings"
+    else
+      expect_refusal_of $line
+      run $light $line
+      expect_refusal_of $line
+    fi
+  done
+}
+
+for axles in 1 4; do
+  echo "Axles: $axles"
+  for kind in steer axle group bridge gross; do try_every_line $axles $kind; done
+done > "$scratch/accepted.txt"
+
+diff -u - "$scratch/accepted.txt" <<'END'
+Axles: 1
+steer raises 1
+steer:1-1 raises 1
+axle raises
+group raises
+group:2 raises
+bridge raises
+bridge:2 raises
+gross raises 1
+gross:1 raises 1
+gross:1-1 raises 1
+gross:2 raises
+Axles: 4
+steer raises 1
+steer:1-1 raises 1
+axle raises 2 3 4
+axle:2-2 raises 2
+axle:3-3 raises 3
+axle:4-4 raises 4
+group raises 1-2 1-3 1-4 2-3 2-4 3-4
+group:1-2 raises 1-2
+group:1-3 raises 1-3
+group:1-4 raises 1-4
+group:2 raises 1-2 2-3 3-4
+group:2-3 raises 2-3
+group:2-4 raises 2-4
+group:3 raises 1-3 2-4
+group:3-4 raises 3-4
+group:4 raises 1-4
+group:5 raises
+bridge raises 1-2 1-3 1-4 2-3 2-4 3-4
+bridge:1-2 raises 1-2
+bridge:1-3 raises 1-3
+bridge:1-4 raises 1-4
+bridge:2 raises 1-2 2-3 3-4
+bridge:2-3 raises 2-3
+bridge:2-4 raises 2-4
+bridge:3 raises 1-3 2-4
+bridge:3-4 raises 3-4
+bridge:4 raises 1-4
+bridge:5 raises
+gross raises 1-4
+gross:1 raises
+gross:1-4 raises 1-4
+gross:2 raises
+gross:3 raises
+gross:4 raises 1-4
+gross:5 raises
+END
+
+# Expects truck $1 to get $3 remedies under permit $2, and each to be legal under the same permit.
+expect_remedies() {
+  run $1 $2
+  sed -n 's/^  predicted: //p' "$scratch/out.txt" > "$scratch/predicted.txt"
+  [ $(wc -l < "$scratch/predicted.txt") = $3 ] || fail "$1 $2 doesn't get $3 remedies"
+  while read -r predicted; do
+    run $predicted $2
+    [ $status = 0 ] || fail "$predicted $2 was predicted, but exits with $status"
+  done < "$scratch/predicted.txt"
+}
+
+expect_remedies "12000 200 15000 52 15000 400 19000 48 18000" "group:4-5=36000 bridge:7=99000" 2
+expect_remedies "12000 200 15000 52 15000 400 22500 121 15000" "axle:4-4=22000 group:4-5=36000" 2
+expect_remedies "12000 200 17000 52 17000 400 20000 48 20000" "gross:1-5=90000 bridge=90000 group:2=39000" 2
+expect_remedies "22000 200 15000" "steer:1-1=21000 gross:5=90000" 1
+
+# One hole takes these tandems to 35 feet 6 inches, which counts as 36 feet.
+expect_remedies "12000 200 16400 48 16400 324 17000 48 17000" "bridge:2-3=40000" 1
+grep -q " 330 " "$scratch/predicted.txt" || fail "a slide doesn't stop at the nearest foot"
