@@ -65,6 +65,7 @@ refuses all later calls, even after `axles_free_heap`.
 - **A permit** is a list of allowances. Each raises one kind of limit, on one run, on the runs with a given
   number of axles, or on all of them.
 - **Remedies** come from treating a trailer as a beam on two supports, so reweigh the truck after one.
+  A remedy may leave as little as one pound on an axle, since the library doesn't know the empty weights.
   `axles_try_judge` guesses what can move (see NOTES.md). If you know, pass that to
   `axles_try_judge_with_bodies`, where an empty list skips the search.
 
@@ -111,7 +112,10 @@ axles.stet and proved.stet, and src/rules.stet and the src/*_rules.stet files de
 
 ## What's only tested
 - Which fault a refusal names, if there are several.
-- The C interface and the station.
+- The C interface and the station. hosts/c/test_station.sh tries each kind of permit line with each count
+  and run, on one axle and on four, and checks that it's refused or raises just the limits that it names.
+  It also resubmits some remedies with their permits. test/hosts.sh checks that a number is read whole,
+  and that all 45 excesses of a nine-axle truck are printed.
 - The federal tables. hosts/c/test_federal.c compares them with a second statement of the law, at each
   inch of span up to 200 feet for two to nine axles, and for each kind of limit by itself. Both were
   written from memory, and neither has been checked against the published text.
