@@ -8,13 +8,17 @@ None.
 2. Nobody is accused wrongly: each excess has the right axles, the limit that governs them, and the
    exact number of pounds over it.
 3. A permit relaxes only the limits that it names, and never makes things worse for its holder.
-4. A suggested adjustment never changes the truck's total weight.
-5. A driver who follows a suggestion, and gets the predicted weights, passes every check.
-6. Only what can move is asked to move, and no further than it can go.
+4. A remedy never changes the truck's total weight, and a plan lowers it by exactly the pieces taken off.
+5. A driver who follows a remedy or a plan, and gets the predicted weights, passes every check with the
+   same permit.
+6. Only what can move is asked to move, and no further than it can go. A plan stays within the holes and
+   pieces that were given.
 7. A permit line that the station accepts raises only the limits that it names.
 8. The station prints every excess that the library finds.
 9. A predicted truck, given to the station again with the same permit lines, is accepted and is legal.
 10. The station reads a number whole or refuses it, so `18,000` is never 18.
+11. A plan is found whenever one exists, and no piece comes off if the rig's slides could make the truck
+    legal with fewer off.
 
 ## Other rules
 - A weight that equals its limit is legal. There's no tolerance for the scales.
@@ -32,8 +36,8 @@ None.
 - If several allowances name the same limit, the highest applies. None lowers a limit, so a figure below
   the local one is ignored. The library also ignores an allowance that can't apply.
 - A gross permit doesn't lift the bridge limit on the whole truck. It has to name both.
-- A remedy is one slide or one shift that cures every excess. Combinations, fifth-wheel slides and
-  unloading aren't suggested, and laws on length or kingpin distance aren't checked.
+- A remedy is one slide or one shift that cures every excess. Only a plan combines steps, slides the fifth
+  wheel or unloads. Neither is checked against laws on length or kingpin distance.
 - Each body gets its shortest slide and then its lightest shift, and forward wins a tie. A legal truck
   gets none.
 - A transfer is rounded to the nearest pound, or to the even one on a tie. A support's axles share it
@@ -46,6 +50,22 @@ None.
 - That body is assumed to have up to 20,000 pounds of cargo that can go from over one support to over
   the other. Unless it rests on the steer axle, it's also assumed to slide up to eight 6-inch holes each
   way, though never so far that it joins the group ahead.
+- A plan is for a tractor and one trailer. Axle 1 steers, the tractor's others drive, and the rest are the
+  trailer's, however they're grouped. Nothing is guessed, and a slide may join or split groups.
+- A plan's steps come in this order, and any may be left out. Each starts from the last one's weights, and
+  is rounded and shared like a remedy's transfer.
+  1. Take off the first so many pieces. The trailer's axles lose the sum of weight times distance, over the
+     distance between their middle and the drives', rounded once. The drives lose the rest, or gain.
+  2. Slide the trailer's axles against the drives.
+  3. Slide the fifth wheel, whose load is what the tractor's axles now weigh, less the tractor's own weight.
+     Sliding forward moves load times inches, over the distance from axle 1 to the middle of the drives,
+     from the drives to axle 1, and shortens the gap behind the drives. Sliding back does the reverse.
+- No step may leave an axle under one pound, a spacing under one inch or the fifth wheel's load below zero.
+  Nor may it take a weight or a spacing past 2147483647. Only the final truck has to be legal.
+- The plan is the one with the fewest pieces off, then the fewest slides, then the fewest inches in all,
+  then the shorter fifth-wheel slide. Then forward wins, for the trailer first. A legal truck gets none.
+- A truck gets no verdict, even if it's legal, when its tractor has fewer than two axles, leaves the trailer
+  none, or weighs more than its axles do.
 - In the example federal tables, any number of axles count as a single axle within 40 inches, and as a
   tandem within 96. Both are group limits, so only a group allowance raises them. The bridge formula
   applies as well, and it counts each axle however close they are. But a pair within 96 inches has no
@@ -60,9 +80,16 @@ None.
   - puts a limit where it can never apply: `steer` on any run but 1-1, `axle` on 1-1 or on several axles,
     `group` or `bridge` on one axle or a count of 1, or `gross` on a run that isn't the whole truck.
   - has a figure that isn't a whole number from 1 to 2147483647, in digits alone.
-- A refusal exits 2 with no verdict. On standard error it quotes the first such line and says in plain
-  words what's wrong, with no source file or type name. Spacings and weights play no part in it.
+- The station takes the rig lines `tractor`, `slider`, `fifth` and `piece` among its permit lines, in any
+  order, and reaches the pieces in the order that they're given. It refuses:
+  - a tractor that the library refuses, a second `tractor`, `slider` or `fifth`, and any of the others
+    without `tractor`.
+  - a number that's missing, extra, not in digits alone or out of range. Holes go from 0 to 65535, a piece's
+    distance from 0 to 2147483647, and other inches and pounds from 1 to 2147483647.
+- A refusal exits 2 with no verdict. On standard error it quotes the first such permit or rig line and says
+  in plain words what's wrong, with no source file or type name. Spacings play no part in it, and weights
+  only for a tractor that's too heavy.
 - A standing permit covers many trucks, so a `group`, `bridge` or `gross` line whose count doesn't fit this
   truck is accepted and does nothing, however large the count is.
-- The station reads its arguments in order. If one that's neither a number nor a permit line, such as
+- The station reads its arguments in order. If one that isn't a number, a permit line or a rig line, such as
   `tandem=40000`, comes before any line that it would refuse, it prints its usage and exits 2.
