@@ -1,4 +1,4 @@
-// Predicts what the scales would read after an axle slide or a load shift.
+// Predicts what the scales would read after an axle slide, a load shift or unloading.
 //
 // A trailer, or the bed of a straight truck, is taken to be a rigid beam on two supports. Each
 // support is a run of axles, which acts at their mean position and shares any change evenly.
@@ -51,6 +51,19 @@ pub fn Lever.predict(self, truck: Truck, adjustment: Adjustment) -> Truck? {
       @transfer(truck, @force_of(moment, truck))
     }
   }
+}
+
+// Returns the truck without some cargo, whose moment about the front support is `pound_inches`.
+// It's none if that would lift an axle off the ground, or give a weight that's out of range.
+pub fn Lever.unload(self, truck: Truck, pounds: Int, pound_inches: i128) -> Truck? {
+  require truck.has(@rear) and pound_inches >= 0
+
+  // Cargo that's far behind both supports can have a force too large for an Int.
+  from_rear = @wide_force_of(pound_inches, truck)
+  if from_rear / @rear.size() >= truck.weights[@rear.last] { return none }
+
+  lightened = try add_evenly(truck.weights, @front, Int(from_rear) - pounds)
+  Truck { weights: try add_evenly(lightened, @rear, -Int(from_rear)), spacings: truck.spacings }
 }
 
 fn rearward(direction: Direction, inches: Inches) -> Int {
@@ -109,8 +122,15 @@ fn Lever.force_of(self, pound_inches: i128, truck: Truck) -> Int {
   require truck.has(@rear)
   claim result == force(pound_inches, truck.spacings, self)
 
-  pounds = scale_to_nearest(pound_inches, @scale(), @scaled_length(truck))
-  Int(pounds else panic("the supports are at least an inch apart"))
+  Int(@wide_force_of(pound_inches, truck))
+}
+
+fn Lever.wide_force_of(self, pound_inches: i128, truck: Truck) -> i128 {
+  require truck.has(@rear)
+  claim result == force(pound_inches, truck.spacings, self)
+
+  scale_to_nearest(pound_inches, @scale(), @scaled_length(truck))
+    else panic("the supports are at least an inch apart")
 }
 
 fn scale_to_nearest(amount: i128, numerator: i128, denominator: i128) -> i128? {

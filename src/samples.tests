@@ -1,8 +1,10 @@
 // Trucks and tables that several modules' tests share.
 
+import ./bodies { Slider }
 import ./lever { Adjustment, Direction, Lever, Shift, Slide }
 import ./limits { LimitKind, Limits, Row, TandemException }
 import ./permits { Allowance, Scope }
+import ./rigs { InchesOrZero, Piece, Rig, Tractor }
 import ./truck { Inches, Pounds, Run, Truck }
 
 pub fn run(first: Size, last: Size) -> Run { Run { first, last } }
@@ -26,6 +28,22 @@ pub fn slide(direction: Direction, inches: Inches) -> Adjustment {
 
 pub fn shift(direction: Direction, inches: Inches, pounds: Pounds) -> Adjustment {
   :shift(Shift { direction, inches, pounds })
+}
+
+pub fn holes(hole_spacing: Inches, holes_forward: u16, holes_back: u16) -> Slider {
+  Slider { hole_spacing, holes_forward, holes_back }
+}
+
+pub fn piece(pounds: Pounds, inches_back: InchesOrZero) -> Piece { Piece { pounds, inches_back } }
+
+// A three-axle tractor of 19,000 pounds, with both slides.
+pub fn usual_rig(pieces: [Piece] = []) -> Rig {
+  Rig {
+    tractor: Tractor { axle_count: 3, pounds: 19_000 },
+    slider: holes(6, 8, 8),
+    fifth_wheel: holes(2, 6, 6),
+    pieces,
+  }
 }
 
 // The US Interstate limits, for up to nine axles. These round a span down to whole feet, where the

@@ -1,0 +1,53 @@
+// A tractor with one trailer, and what each step of a plan does to its weights and spacings.
+
+import ./bodies { Slider }
+import ./lever { Lever }
+import ./truck { Inches, Pounds, Run, Truck }
+
+// Its first axle steers, and its others drive. `pounds` is its own weight, without a trailer.
+pub data Tractor { axle_count: Int, pounds: Pounds }
+
+pub type InchesOrZero = Int where 0 <= it <= 2_147_483_647
+
+// Cargo that can come off, and how far it is behind the mean position of the drive axles.
+pub data Piece { pounds: Pounds, inches_back: InchesOrZero }
+
+// What can be done to a semi. The axles behind the tractor's are the trailer's.
+pub data Rig {
+  tractor: Tractor,
+  // For the trailer's axles.
+  slider: Slider?,
+  fifth_wheel: Slider?,
+  // In the order that they're reached.
+  pieces: List<Piece>,
+}
+
+// Returns whether the truck has this tractor's steer and drive axles, and a trailer behind them.
+pub fn Tractor.fits(self, truck: Truck) -> Bool { 2 <= @axle_count < truck.weights.size }
+
+pub fn Tractor.fifth_wheel_load(self, truck: Truck) -> Int {
+  require @fits(truck)
+
+  truck.weight_on(Run { first: 0, last: @axle_count - 1 }) - @pounds
+}
+
+// Each step returns none if it would leave a weight or a spacing out of range, or the fifth wheel
+// holding the trailer down.
+pub fn Tractor.take_off(self, truck: Truck, pieces: [Piece]) -> Truck? {
+  require @fits(truck)
+
+  pounds = pieces.sum(piece => Int(piece.pounds))
+  pound_inches = pieces.sum(piece => i128(piece.pounds) * piece.inches_back)
+  after = try @trailer(truck).unload(truck, pounds, pound_inches)
+  if @fifth_wheel_load(after) >= 0 { after } else { none }
+}
+
+// The trailer rests on the drive axles and on its own.
+fn Tractor.trailer(self, truck: Truck) -> Lever {
+  require @fits(truck)
+
+  Lever {
+    front: Run { first: 1, last: @axle_count - 1 },
+    rear: Run { first: @axle_count, last: truck.spacings.size },
+  }
+}
