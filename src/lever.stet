@@ -53,6 +53,16 @@ pub fn Lever.predict(self, truck: Truck, adjustment: Adjustment) -> Truck? {
   }
 }
 
+// Returns the truck after the front of a trailer, which bears on this beam with `load` pounds, has
+// slid along it. The trailer's axles go with it.
+pub fn Lever.slide_hitch(self, truck: Truck, trailer: Run, load: Int, slide: Slide) -> Truck? {
+  require truck.has(trailer) and @rear.last < trailer.first
+
+  inches = rearward(slide.direction, slide.inches)
+  shifted = try @transfer(truck, @force_of(i128(load) * inches, truck))
+  move_axles(shifted, trailer, inches)
+}
+
 // Returns the truck without some cargo, whose moment about the front support is `pound_inches`.
 // It's none if that would lift an axle off the ground, or give a weight that's out of range.
 pub fn Lever.unload(self, truck: Truck, pounds: Int, pound_inches: i128) -> Truck? {

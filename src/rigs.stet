@@ -1,7 +1,7 @@
 // A tractor with one trailer, and what each step of a plan does to its weights and spacings.
 
 import ./bodies { Slider }
-import ./lever { Lever }
+import ./lever { Lever, Slide }
 import ./truck { Inches, Pounds, Run, Truck }
 
 // Its first axle steers, and its others drive. `pounds` is its own weight, without a trailer.
@@ -40,6 +40,24 @@ pub fn Tractor.take_off(self, truck: Truck, pieces: [Piece]) -> Truck? {
   pound_inches = pieces.sum(piece => i128(piece.pounds) * piece.inches_back)
   after = try @trailer(truck).unload(truck, pounds, pound_inches)
   if @fifth_wheel_load(after) >= 0 { after } else { none }
+}
+
+pub fn Tractor.slide_trailer(self, truck: Truck, slide: Slide?) -> Truck? {
+  require @fits(truck)
+
+  some(taken) = slide else return truck
+  after = try @trailer(truck).predict(truck, :slide(taken))
+  if @fifth_wheel_load(after) >= 0 { after } else { none }
+}
+
+// This leaves the fifth wheel's load as it was.
+pub fn Tractor.slide_fifth_wheel(self, truck: Truck, slide: Slide?) -> Truck? {
+  require @fits(truck)
+
+  some(taken) = slide else return truck
+  trailer = @trailer(truck)
+  frame = Lever { front: Run { first: 0, last: 0 }, rear: trailer.front }
+  frame.slide_hitch(truck, trailer.rear, @fifth_wheel_load(truck), taken)
 }
 
 // The trailer rests on the drive axles and on its own.

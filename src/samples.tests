@@ -26,6 +26,10 @@ pub fn slide(direction: Direction, inches: Inches) -> Adjustment {
   :slide(Slide { direction, inches })
 }
 
+pub fn forward(inches: Inches) -> Slide { Slide { direction: :forward, inches } }
+
+pub fn back(inches: Inches) -> Slide { Slide { direction: :back, inches } }
+
 pub fn shift(direction: Direction, inches: Inches, pounds: Pounds) -> Adjustment {
   :shift(Shift { direction, inches, pounds })
 }
