@@ -7,8 +7,10 @@ import ./src/guess_rules {
 }
 import ./src/limits { Limits, find_conflict }
 import ./src/permits { Allowance }
+import ./src/plans { Plan, find_plan }
 import ./src/remedies { Remedy, find_remedies }
 import ./src/remedy_rules { add_a_body, are_the_best, are_the_remedies }
+import ./src/rigs { Rig }
 import ./src/rules {
   are_in_order, are_the_excesses, can_make, conflicts, covers_every_run, cures, is_consistent,
   is_covered, is_legal,
@@ -25,6 +27,17 @@ pub data Verdict {
   remedies: List<Remedy>,
 }
 
+// A verdict on a tractor and one trailer, with a plan in place of remedies.
+pub data RigVerdict {
+  total_weight: Int,
+  // From front to back.
+  groups: List<Group>,
+  // In order of first axle, and then of last. The truck is legal if there are none.
+  excesses: List<Excess>,
+  // It's none if the truck is legal, or if nothing that the rig can do would make it so.
+  plan: Plan?,
+}
+
 // Why a truck got no verdict.
 pub type Problem =
   // The tables have no axle, group or bridge limit for this run.
@@ -34,6 +47,12 @@ pub type Problem =
   | bridge_row_conflicts(Size)
   // The body at this position rests on an axle that the truck doesn't have.
   | body_not_on_truck(Size)
+  // The rig's tractor has fewer than two axles.
+  | tractor_too_short
+  // The rig's tractor leaves the trailer no axle.
+  | tractor_too_long
+  // The rig's tractor weighs more than its axles do.
+  | tractor_too_heavy
 
 spec fn can_judge(truck: Truck, limits: Limits) -> Bool {
   is_consistent(limits.group_table)
@@ -49,6 +68,7 @@ spec fn is_real(problem: Problem, truck: Truck, limits: Limits, bodies: [Body]) 
     :group_row_conflicts(at) => conflicts(limits.group_table, at)
     :bridge_row_conflicts(at) => conflicts(limits.bridge_table, at)
     :body_not_on_truck(at) => at < bodies.size and bodies[at].lever.rear.last >= truck.weights.size
+    :tractor_too_short | :tractor_too_long | :tractor_too_heavy => false
   }
 }
 
@@ -151,4 +171,17 @@ export fn judge_with_bodies(
     excesses,
     remedies,
   }
+}
+
+// Checks a tractor and one trailer as `judge` does, and plans which pieces to take off and how to
+// slide the trailer's axles and the fifth wheel. It guesses nothing.
+export fn judge_with_rig(truck: Truck, limits: Limits, permit: [Allowance], rig: Rig) -> RigVerdict
+    fails Problem {
+  if rig.tractor.axle_count < 2 { fail :tractor_too_short }
+  if rig.tractor.axle_count >= truck.weights.size { fail :tractor_too_long }
+  if rig.tractor.fifth_wheel_load(truck) < 0 { fail :tractor_too_heavy }
+
+  Verdict { total_weight, groups, excesses, .. } = judge_with_bodies(truck, limits, permit, [])
+  plan = if excesses.is_empty() { none } else { find_plan(truck, rig, limits, permit) }
+  RigVerdict { total_weight, groups, excesses, plan }
 }

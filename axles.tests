@@ -1,6 +1,10 @@
 import ./src/bodies { Cargo, Slider }
 import ./src/lever { Lever }
-import ./src/samples { allow, federal, row, run, semi, shift, slide, trailer }
+import ./src/plans { Steps }
+import ./src/rigs { Tractor }
+import ./src/samples {
+  allow, back, federal, forward, piece, row, run, semi, shift, slide, trailer, usual_rig,
+}
 
 test "a verdict has the total, the groups and the excesses" {
   verdict = judge(semi([12_000, 15_000, 15_000, 18_000, 17_000]), federal(), [])
@@ -88,4 +92,66 @@ test "a remedy may use the room that a permit gives" {
 test "a lone axle is judged, and has no remedy" {
   verdict = judge(Truck { weights: [20_001], spacings: [] }, federal(), [])
   expect verdict.excesses.size == 1 and verdict.remedies.is_empty()
+}
+
+test "a rig's verdict has judge's groups and excesses, and a plan that passes when it's judged again" {
+  truck = semi([12_000, 17_000, 17_000, 18_000, 18_000])
+  rig = usual_rig([piece(1500, 540), piece(1500, 540), piece(1500, 492)])
+  permit = [allow(:gross, 81_000), allow(:bridge, 81_000, :axle_count(5))]
+  predicted = Truck {
+    weights: [12_982, 16_884, 16_884, 16_875, 16_875],
+    spacings: [200, 52, 398, 48],
+  }
+
+  steps = Steps { pieces_off: 1, trailer: back(6), fifth_wheel: forward(8) }
+  Verdict { total_weight, groups, excesses, .. } = judge(truck, federal(), permit)
+  expect judge_with_rig(truck, federal(), permit, rig) == RigVerdict {
+    total_weight,
+    groups,
+    excesses,
+    plan: Plan { steps, pounds_off: 1500, predicted },
+  }
+
+  again = judge_with_rig(predicted, federal(), permit, rig)
+  expect again.excesses.is_empty() and again.total_weight == total_weight - 1500
+}
+
+test "a legal truck gets no plan" {
+  truck = semi([12_000, 15_000, 15_000, 15_000, 15_000])
+  expect judge_with_rig(truck, federal(), [], usual_rig([piece(1500, 540)])).plan is none
+}
+
+fn judge_tractor(axle_count: Int, pounds: Int) -> RigVerdict {
+  truck = semi([12_000, 15_000, 15_000, each(15_000, 18_000), 17_000])
+  judge_with_rig(truck, federal(), [], Rig {
+    ..usual_rig(),
+    tractor: Tractor { axle_count, pounds },
+  })
+}
+
+test "a tractor needs two axles" {
+  expect judge_tractor(each(Int.min_value(), 0, 1), 9000) fails :tractor_too_short
+  expect judge_tractor(2, 9000).groups.size == 3
+}
+
+test "a tractor has to leave the trailer an axle" {
+  expect judge_tractor(each(5, 6, Int.max_value()), 9000) fails :tractor_too_long
+  expect judge_tractor(4, 9000).groups.size == 3
+}
+
+test "a tractor can't weigh more than its axles do" {
+  expect judge_tractor(3, 42_001) fails :tractor_too_heavy
+  expect judge_tractor(3, 42_000).groups.size == 3
+}
+
+test "a rig gets no verdict from tables that would give judge none" {
+  truck = semi([12_000, 15_000, 15_000, 18_000, 17_000])
+  limits = Limits { ..federal(), bridge_table: [row(2, 0, 5), row(2, 0, 6)] }
+  expect judge_with_rig(truck, limits, [], usual_rig()) fails :bridge_row_conflicts(1)
+  expect judge_with_rig(
+    truck,
+    Limits { ..federal(), group_table: [] },
+    [],
+    usual_rig(),
+  ) fails :not_covered(_)
 }

@@ -94,6 +94,40 @@ static void test_described_body(void) {
   axles_drop_Verdict(&answer.ok);
 }
 
+static void test_plan(void) {
+  axles_Truck truck = semi((int64_t[]){12000, 17000, 17000, 18000, 18000});
+  axles_Piece tail[] = {{.pounds = 1500, .inches_back = 540}, {1500, 540}, {1500, 492}};
+  axles_Rig rig = {
+    .tractor = {.axle_count = 3, .pounds = 19000},
+    .fifth_wheel = {.is_some = true, .value = {.hole_spacing = 2, .holes_forward = 6, .holes_back = 6}},
+    .pieces = {.data = tail, .size = 3},
+  };
+  axles_RigVerdictOrProblem answer = axles_judge_with_rig(&truck, &limits, no_permit, &rig);
+  EXPECT(answer.kind == axles_RigVerdictOrProblem_ok && answer.ok.plan.is_some);
+  axles_Plan plan = answer.ok.plan.value;
+  EXPECT(plan.steps.pieces_off == 2 && plan.pounds_off == 3000 && !plan.steps.trailer.is_some);
+  EXPECT(plan.steps.fifth_wheel.is_some && plan.steps.fifth_wheel.value.inches == 6);
+
+  axles_Verdict again = judge(plan.predicted, no_permit);
+  EXPECT(again.excesses.size == 0 && again.total_weight == answer.ok.total_weight - 3000);
+  axles_drop_Verdict(&again);
+  axles_drop_RigVerdict(&answer.ok);
+}
+
+static int tractor_problem(int64_t axle_count, int64_t pounds) {
+  axles_Truck truck = semi((int64_t[]){12000, 15000, 15000, 18000, 17000});
+  axles_Rig rig = {.tractor = {.axle_count = axle_count, .pounds = pounds}};
+  axles_RigVerdictOrProblem answer = axles_judge_with_rig(&truck, &limits, no_permit, &rig);
+  EXPECT(answer.kind == axles_RigVerdictOrProblem_failed);
+  return answer.failed.kind;
+}
+
+static void test_bad_tractors(void) {
+  EXPECT(tractor_problem(1, 9000) == axles_Problem_tractor_too_short);
+  EXPECT(tractor_problem(5, 19000) == axles_Problem_tractor_too_long);
+  EXPECT(tractor_problem(3, 42001) == axles_Problem_tractor_too_heavy);
+}
+
 // This is far longer than any truck on the road. It has no remedy, so each search runs to its end.
 static void test_long_truck(void) {
   enum { COUNT = 100 };
@@ -164,6 +198,8 @@ int main(void) {
   test_permit();
   test_remedies_pass_when_submitted_again();
   test_described_body();
+  test_plan();
+  test_bad_tractors();
   test_long_truck();
   test_missing_table();
   test_bad_readings();
