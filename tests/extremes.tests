@@ -1,11 +1,12 @@
 // Tries numbers from the whole of each type's range, since overflow isn't ruled out by proof.
 
-import ../axles { judge, judge_with_bodies }
+import ../axles { judge, judge_with_bodies, judge_with_rig }
 import ../src/bodies { Body, Cargo, Slider }
 import ../src/lever { Lever }
 import ../src/limits { Limits }
 import ../src/permits { Allowance }
-import ../src/samples { row, run }
+import ../src/rigs { Piece, Rig, Tractor }
+import ../src/samples { holes, row, run }
 import ../src/truck { Inches, Pounds, Truck }
 
 fn truck_of(axles: [(Pounds, Inches)]) -> Truck {
@@ -57,4 +58,25 @@ test "a remedy changes only the axles of its lever" (
     expect spacings[0] == truck.spacings[0] and spacings[2] == truck.spacings[2]
     expect spacings.sum() == truck.spacings.sum()
   }
+}
+
+test "any rig that fits a covered truck gets a verdict" (
+  axles: [(Pounds, Inches); 5],
+  limits: Limits,
+  bridge: Pounds,
+  own_weight: Pounds,
+  hole_spacings: (Inches, Inches),
+  pieces: List<Piece>,
+) {
+  truck = truck_of(axles)
+  axle_count = each(2..5)
+  rig = Rig {
+    tractor: Tractor { axle_count, pounds: min(own_weight, truck.weights[..axle_count].sum()) },
+    slider: holes(hole_spacings.0, 2, 2),
+    fifth_wheel: holes(hole_spacings.1, 2, 2),
+    pieces,
+  }
+
+  verdict = judge_with_rig(truck, covering(limits, truck, bridge), [], rig)
+  expect verdict.total_weight == axles.sum(axle => axle.0)
 }

@@ -1,15 +1,17 @@
-// Compares verdicts and remedies with a slow, plain model, which calls none of the library's
+// Compares verdicts, remedies and plans with a slow, plain model, which calls none of the library's
 // functions. Its numbers are small, so that ties and exact limits are common.
 
 import random
-import ../axles { judge, judge_with_bodies }
+import ../axles { judge, judge_with_bodies, judge_with_rig }
 import ../src/bodies { Body, Cargo, Slider }
 import ../src/checks { Excess, Limit }
-import ../src/lever { Adjustment, Direction, Lever }
+import ../src/lever { Adjustment, Direction, Lever, Slide }
 import ../src/limits { LimitKind, Limits, TandemException }
 import ../src/permits { Allowance, Scope }
+import ../src/plans { Plan, Steps }
 import ../src/remedies { Remedy }
-import ../src/samples { allow, row, run, shift, slide }
+import ../src/rigs { Rig, Tractor }
+import ../src/samples { allow, holes, piece, row, run, shift, slide }
 import ../src/truck { Inches, Pounds, Run, Truck }
 
 data Case { truck: Truck, limits: Limits, permit: List<Allowance> }
@@ -387,4 +389,128 @@ test "judge suggests the remedies of the body that the model guesses" {
   }
 
   expect slides > 10 and shifts > 50
+}
+
+fn draw_slider(edit rng: random.Rng) -> Slider? {
+  if rng.below(6) == 0 { return none }
+  holes(draw(edit rng, 1, 3), u16(rng.below(4)), u16(rng.below(4)))
+}
+
+fn draw_rig(edit rng: random.Rng, truck: Truck) -> Rig {
+  axle_count = draw(edit rng, 2, truck.weights.size - 1)
+  Rig {
+    tractor: Tractor { axle_count, pounds: draw(edit rng, 1, truck.weights[..axle_count].sum()) },
+    slider: draw_slider(edit rng),
+    fifth_wheel: draw_slider(edit rng),
+    pieces: List.filled_by(rng.below(5), _ => piece(draw(edit rng, 1, 6), rng.below(30))),
+  }
+}
+
+// Returns the force that comes closest to balancing a moment, or the even one of two.
+fn balance(moment: Int, truck: Truck, lever: Lever) -> Int {
+  (length, pairs) = arm(positions(truck), lever)
+  roughly = moment * pairs / length
+  [roughly - 1, roughly, roughly + 1].min_by(
+    pounds => ((pounds * length - moment * pairs).abs(), pounds.abs() % 2)
+  ) else panic("three choices")
+}
+
+// Returns none if no step may leave a truck like this.
+fn after_step(weights: [Int], spacings: [Int], tractor: Tractor) -> Truck? {
+  if (weights + spacings).any(number => number < 1) { return none }
+  if weights[..tractor.axle_count].sum() < tractor.pounds { return none }
+  Truck {
+    weights: weights.map(weight => Pounds(weight)),
+    spacings: spacings.map(gap => Inches(gap)),
+  }
+}
+
+fn expected_plan_for(truck: Truck, rig: Rig, chosen: Steps) -> Plan? {
+  count = rig.tractor.axle_count
+  drives = run(1, count - 1)
+  trailer = Lever { front: drives, rear: run(count, truck.spacings.size) }
+
+  pieces = rig.pieces[..chosen.pieces_off]
+  pounds_off = pieces.sum(each => Int(each.pounds))
+  from_trailer = balance(pieces.sum(each => each.pounds * each.inches_back), truck, trailer)
+  var weights = truck.weights.map(weight => Int(weight))
+  deal(edit weights, trailer.rear, -from_trailer)
+  deal(edit weights, drives, from_trailer - pounds_off)
+  var now = try after_step(weights, truck.spacings.map(gap => Int(gap)), rig.tractor)
+
+  if chosen.trailer is some(axles) { now = try expected_truck(now, trailer, :slide(axles)) }
+  weights = now.weights.map(weight => Int(weight))
+  var spacings = now.spacings.map(gap => Int(gap))
+  now = try after_step(weights, spacings, rig.tractor)
+
+  if chosen.fifth_wheel is some(wheel) {
+    inches = if wheel.direction == :forward { wheel.inches } else { -wheel.inches }
+    load = weights[..count].sum() - rig.tractor.pounds
+    moved = balance(load * inches, now, Lever { front: run(0, 0), rear: drives })
+    weights[0] += moved
+    deal(edit weights, drives, -moved)
+    spacings[count - 1] -= inches
+  }
+
+  Plan { steps: chosen, pounds_off, predicted: try after_step(weights, spacings, rig.tractor) }
+}
+
+// Lists where a slider can go, in inches back from where it is.
+fn stops(slider: Slider?) -> List<Int> {
+  some(row) = slider else return [0]
+  List.filled_by(
+    Int(row.holes_forward) + row.holes_back + 1,
+    i => (i - row.holes_forward) * row.hole_spacing,
+  )
+}
+
+fn slide_to(stop: Int) -> Slide? {
+  if stop == 0 { return none }
+  Slide { direction: if stop < 0 { :forward } else { :back }, inches: stop.abs() }
+}
+
+// Sorts all that the rig can do, and returns the first that works.
+fn expected_plan(case: Case, rig: Rig) -> Plan? {
+  if is_legal(case, case.truck) { return none }
+  var all = List<(Int, Int, Int)>()
+  for count in 0..=rig.pieces.size {
+    for trailer in stops(rig.slider) {
+      for wheel in stops(rig.fifth_wheel) { all.push((count, trailer, wheel)) }
+    }
+  }
+
+  all.sort_by(((count, trailer, wheel)) => {
+    slides = trailer.sign().abs() + wheel.sign().abs()
+    (count, slides, trailer.abs() + wheel.abs(), wheel.abs(), trailer, wheel)
+  })
+
+  for (count, trailer, wheel) in all {
+    chosen = Steps { pieces_off: count, trailer: slide_to(trailer), fifth_wheel: slide_to(wheel) }
+    plan = expected_plan_for(case.truck, rig, chosen) else continue
+    if is_legal(case, plan.predicted) { return plan }
+  }
+
+  none
+}
+
+test "a rig gets the first plan that the model passes" {
+  set_time_limit(120s)
+  var rng = random.new(5), hopeless = 0, shapes = Set<(Bool, Direction?, Direction?)>()
+  for _ in 0..2000 {
+    case = draw_case(edit rng)
+    if case.truck.weights.size < 3 { continue }
+    excesses = expected_excesses(case) else continue
+
+    rig = draw_rig(edit rng, case.truck)
+    verdict = judge_with_rig(case.truck, case.limits, case.permit, rig)
+    expect verdict.excesses == excesses and verdict.plan == expected_plan(case, rig)
+    if verdict.plan?.steps is some(taken) {
+      shapes.add((taken.pieces_off > 0, taken.trailer?.direction, taken.fifth_wheel?.direction))
+    } else if not excesses.is_empty() {
+      hopeless += 1
+    }
+  }
+
+  // The cases have to reach every mix of steps and directions.
+  expect hopeless > 100 and shapes.size == 17
 }
