@@ -13,7 +13,9 @@ enum { LEGAL, OVERWEIGHT, NO_VERDICT };
 static const char usage[] =
   "usage: station POUNDS [INCHES POUNDS]... [LIMIT[:COUNT|:FIRST-LAST]=POUNDS]...\n"
   "Give each axle's weight, with the spacings between them, and then the lines of any permit.\n"
-  "A LIMIT is steer, axle, group, bridge or gross.\n";
+  "A LIMIT is steer, axle, group, bridge or gross.\n"
+  "For a semi's plan, add tractor=AXLES/POUNDS to those lines, with any of slider=INCHES/FORWARD/BACK,\n"
+  "fifth=INCHES/FORWARD/BACK and a piece=POUNDS/INCHES for each piece that can come off.\n";
 
 static const char *const kind_names[] = {
   [axles_LimitKind_steer_axle] = "steer", [axles_LimitKind_axle] = "axle",
@@ -36,6 +38,10 @@ static bool read_number(const char **text, int64_t *number) {
   *number = strtoll(*text, &end, 10);
   *text = end;
   return true;
+}
+
+static bool read_within(const char **text, int64_t least, int64_t most, int64_t *number) {
+  return read_number(text, number) && *number >= least && *number <= most;
 }
 
 static bool read_kind(const char **text, axles_LimitKind *kind) {
@@ -111,8 +117,80 @@ static const char *scope_fault(axles_LimitKind kind, axles_Scope scope, int64_t 
   return NULL;
 }
 
-static int refuse_line(const char *line, const char *fault) {
-  fprintf(stderr, "No verdict: the permit line \"%s\" is refused.\n%s\n", line, fault);
+// Asks the library about the tractor alone, so that it's refused in its turn among the other lines. Any
+// other problem is left for the verdict to report.
+static const char *tractor_fault(const axles_Truck *truck, axles_Tractor tractor) {
+  axles_Limits limits = federal_limits();
+  axles_Rig rig = {.tractor = tractor};
+  axles_Heap heap = {0};
+  axles_RigVerdictOrProblem answer;
+  bool is_refused = axles_try_judge_with_rig(&heap, truck, &limits, (axles_AllowanceSlice){0}, &rig, &answer) ==
+                      axles_RETURNED && answer.kind == axles_RigVerdictOrProblem_failed;
+  axles_free_heap(&heap);
+  if (!is_refused) return NULL;
+
+  switch (answer.failed.kind) {
+    case axles_Problem_tractor_too_short: return "A tractor needs two or more axles.";
+    case axles_Problem_tractor_too_long: return "The tractor leaves no axle for the trailer.";
+    case axles_Problem_tractor_too_heavy: return "The tractor weighs more than its axles do.";
+    default: return NULL;
+  }
+}
+
+// Each `add_` function takes what follows the = of a rig line. It says why that's refused, or returns NULL.
+static const char *add_tractor(const char *text, const axles_Truck *truck, axles_Tractor *tractor) {
+  if (tractor->axle_count != 0) return "The tractor has already been given.";
+  if (!read_number(&text, &tractor->axle_count) || !read_word(&text, "/") || !parse_figure(text, &tractor->pounds)) {
+    return "Give AXLES/POUNDS in digits alone, with from 1 to 2147483647 pounds.";
+  }
+  return tractor_fault(truck, *tractor);
+}
+
+static const char *add_slider(const char *text, axles_SliderOrNone *slider) {
+  if (slider->is_some) return "This slide has already been given.";
+  int64_t inches, forward, back;
+  if (!read_within(&text, 1, INT32_MAX, &inches) || !read_word(&text, "/") ||
+      !read_within(&text, 0, UINT16_MAX, &forward) || !read_word(&text, "/") ||
+      !read_within(&text, 0, UINT16_MAX, &back) || *text != '\0') {
+    return "Give INCHES/FORWARD/BACK in digits alone, with from 1 to 2147483647 inches between holes, and up to "
+           "65535 holes each way.";
+  }
+  slider->is_some = true;
+  slider->value = (axles_Slider){.hole_spacing = inches, .holes_forward = forward, .holes_back = back};
+  return NULL;
+}
+
+static const char *add_piece(const char *text, axles_PieceList *pieces) {
+  axles_Piece piece;
+  if (!read_within(&text, 1, INT32_MAX, &piece.pounds) || !read_word(&text, "/") ||
+      !read_within(&text, 0, INT32_MAX, &piece.inches_back) || *text != '\0') {
+    return "Give POUNDS/INCHES in digits alone, with from 1 to 2147483647 pounds and up to 2147483647 inches.";
+  }
+  pieces->data[pieces->size++] = piece;
+  return NULL;
+}
+
+// Returns false if this isn't a rig line. Otherwise it sets *fault as the `add_` functions do.
+static bool take_rig_line(const char *text, const axles_Truck *truck, axles_Rig *rig, const char **fault) {
+  if (read_word(&text, "tractor=")) *fault = add_tractor(text, truck, &rig->tractor);
+  else if (read_word(&text, "slider=")) *fault = add_slider(text, &rig->slider);
+  else if (read_word(&text, "fifth=")) *fault = add_slider(text, &rig->fifth_wheel);
+  else if (read_word(&text, "piece=")) *fault = add_piece(text, &rig->pieces);
+  else return false;
+  return true;
+}
+
+static int count_lines(int argc, char **argv, const char *word) {
+  int count = 0;
+  for (int at = 1; at < argc; at++) {
+    const char *text = argv[at];
+    if (read_word(&text, word)) count++;
+  }
+  return count;
+}
+
+static int refuse_line(const char *kind, const char *line, const char *fault) {
+  fprintf(stderr, "No verdict: the %s line \"%s\" is refused.\n%s\n", kind, line, fault);
   return NO_VERDICT;
 }
 
@@ -138,20 +216,12 @@ static const char *direction_name(axles_Direction direction) {
   return direction == axles_Direction_forward ? "forward" : "back";
 }
 
-static void print_remedy(const axles_Remedy *remedy) {
-  if (remedy->adjustment.kind == axles_Adjustment_slide) {
-    axles_Slide slide = remedy->adjustment.slide;
-    printf("Remedy: slide ");
-    print_run(stdout, remedy->lever.rear);
-    printf(" %s %" PRId64 " in\n", direction_name(slide.direction), slide.inches);
-  } else {
-    axles_Shift shift = remedy->adjustment.shift;
-    printf("Remedy: move %" PRId64 " lb of cargo %s %" PRId64 " in\n", shift.pounds,
-           direction_name(shift.direction), shift.inches);
-  }
+static void print_slide(axles_Slide slide) {
+  printf(" %s %" PRId64 " in\n", direction_name(slide.direction), slide.inches);
+}
 
-  // This is in the form of the program's arguments, so that it can be submitted again.
-  const axles_Truck *truck = &remedy->predicted;
+// This is in the form of the program's arguments, so that it can be submitted again.
+static void print_predicted(const axles_Truck *truck) {
   printf("  predicted: %" PRId64, truck->weights.data[0]);
   for (size_t i = 0; i < truck->spacings.size; i++) {
     printf(" %" PRId64 " %" PRId64, truck->spacings.data[i], truck->weights.data[i + 1]);
@@ -159,16 +229,57 @@ static void print_remedy(const axles_Remedy *remedy) {
   printf("\n");
 }
 
-static void print_verdict(const axles_Verdict *verdict) {
-  printf("%s: %" PRId64 " lb in all\n", verdict->excesses.size ? "Overweight" : "Legal", verdict->total_weight);
-  for (size_t i = 0; i < verdict->groups.size; i++) {
-    printf("Group: ");
-    print_run(stdout, verdict->groups.data[i].axles);
-    printf(" at %" PRId64 " lb\n", verdict->groups.data[i].weight);
+static void print_remedy(const axles_Remedy *remedy) {
+  if (remedy->adjustment.kind == axles_Adjustment_slide) {
+    printf("Remedy: slide ");
+    print_run(stdout, remedy->lever.rear);
+    print_slide(remedy->adjustment.slide);
+  } else {
+    axles_Shift shift = remedy->adjustment.shift;
+    printf("Remedy: move %" PRId64 " lb of cargo %s %" PRId64 " in\n", shift.pounds,
+           direction_name(shift.direction), shift.inches);
   }
-  for (size_t i = 0; i < verdict->excesses.size; i++) print_excess(&verdict->excesses.data[i]);
+  print_predicted(&remedy->predicted);
+}
+
+static void print_plan(const axles_Plan *plan, axles_Tractor tractor) {
+  axles_Steps steps = plan->steps;
+  if (steps.pieces_off > 0) {
+    printf("Plan: take off %" PRId64 " %s, %" PRId64 " lb\n", steps.pieces_off,
+           steps.pieces_off == 1 ? "piece" : "pieces", plan->pounds_off);
+  }
+  if (steps.trailer.is_some) {
+    printf("Plan: slide ");
+    print_run(stdout, (axles_Run){.first = tractor.axle_count, .last = plan->predicted.spacings.size});
+    print_slide(steps.trailer.value);
+  }
+  if (steps.fifth_wheel.is_some) {
+    printf("Plan: slide the fifth wheel");
+    print_slide(steps.fifth_wheel.value);
+  }
+  print_predicted(&plan->predicted);
+}
+
+static void print_findings(int64_t total_weight, axles_GroupList groups, axles_ExcessList excesses) {
+  printf("%s: %" PRId64 " lb in all\n", excesses.size ? "Overweight" : "Legal", total_weight);
+  for (size_t i = 0; i < groups.size; i++) {
+    printf("Group: ");
+    print_run(stdout, groups.data[i].axles);
+    printf(" at %" PRId64 " lb\n", groups.data[i].weight);
+  }
+  for (size_t i = 0; i < excesses.size; i++) print_excess(&excesses.data[i]);
+}
+
+static void print_verdict(const axles_Verdict *verdict) {
+  print_findings(verdict->total_weight, verdict->groups, verdict->excesses);
   for (size_t i = 0; i < verdict->remedies.size; i++) print_remedy(&verdict->remedies.data[i]);
   if (verdict->excesses.size && !verdict->remedies.size) printf("No slide or load shift was found.\n");
+}
+
+static void print_rig_verdict(const axles_RigVerdict *verdict, axles_Tractor tractor) {
+  print_findings(verdict->total_weight, verdict->groups, verdict->excesses);
+  if (verdict->plan.is_some) print_plan(&verdict->plan.value, tractor);
+  else if (verdict->excesses.size) printf("No plan was found.\n");
 }
 
 static void print_problem(const axles_Problem *problem) {
@@ -201,11 +312,35 @@ static int judge(const axles_Truck *truck, axles_AllowanceSlice permit) {
   return outcome;
 }
 
+static int judge_with_rig(const axles_Truck *truck, axles_AllowanceSlice permit, const axles_Rig *rig) {
+  axles_Limits limits = federal_limits();
+  axles_Heap heap = {0};
+  axles_RigVerdictOrProblem answer;
+  int outcome = NO_VERDICT;
+
+  if (axles_try_judge_with_rig(&heap, truck, &limits, permit, rig, &answer) != axles_RETURNED) {
+    fprintf(stderr, "No verdict: %s\n", axles_stopped());
+  } else if (answer.kind == axles_RigVerdictOrProblem_failed) {
+    print_problem(&answer.failed);  // It's not the tractor's, which has been checked.
+  } else {
+    print_rig_verdict(&answer.ok, rig->tractor);
+    outcome = answer.ok.excesses.size ? OVERWEIGHT : LEGAL;
+  }
+
+  axles_free_heap(&heap);
+  return outcome;
+}
+
 int main(int argc, char **argv) {
   int64_t weights[argc], spacings[argc], number;
-  axles_Allowance allowances[argc];
+  // A command line of pieces would overflow the stack if each also had room as an allowance.
+  int piece_count = count_lines(argc, argv, "piece=");
+  axles_Allowance allowances[argc - piece_count];
+  axles_Piece pieces[piece_count + 1];
   axles_Truck truck = {.weights = {.data = weights}, .spacings = {.data = spacings}};
   axles_AllowanceSlice permit = {.data = allowances};
+  axles_Rig rig = {.pieces = {.data = pieces}};
+  bool has_tractor = count_lines(argc, argv, "tractor=") > 0;
 
   int at = 1;
   for (; at < argc && parse_number(argv[at], &number); at++) {
@@ -216,13 +351,20 @@ int main(int argc, char **argv) {
 
   int64_t axle_count = truck.weights.size;
   for (; at < argc; at++) {
+    const char *fault;
+    if (take_rig_line(argv[at], &truck, &rig, &fault)) {
+      if (!fault && !has_tractor) fault = "A plan also needs the tractor, as in tractor=3/19000.";
+      if (fault) return refuse_line("rig", argv[at], fault);
+      continue;
+    }
+
     axles_Allowance line;
     const char *text = argv[at];
     if (!read_limit(&text, &line)) return print_usage();
-    const char *fault = scope_fault(line.kind, line.scope, axle_count);
-    if (fault) return refuse_line(argv[at], fault);
+    fault = scope_fault(line.kind, line.scope, axle_count);
+    if (fault) return refuse_line("permit", argv[at], fault);
     if (!parse_figure(text, &line.pounds)) {
-      return refuse_line(argv[at], "The figure has to be from 1 to 2147483647 pounds, in digits alone.");
+      return refuse_line("permit", argv[at], "The figure has to be from 1 to 2147483647 pounds, in digits alone.");
     }
 
     // A line for more axles than the truck has does nothing, and its count may be too large for the library.
@@ -230,7 +372,7 @@ int main(int argc, char **argv) {
     allowances[permit.size++] = line;
   }
 
-  int outcome = judge(&truck, permit);
+  int outcome = has_tractor ? judge_with_rig(&truck, permit, &rig) : judge(&truck, permit);
   if (fflush(stdout) != 0 || ferror(stdout)) {
     perror("No verdict: can't write it");
     return NO_VERDICT;
