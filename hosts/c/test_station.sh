@@ -1,5 +1,5 @@
 #!/bin/sh
-# Tests the station's rules for permit lines. It takes the built station, and a folder to write in.
+# Tests the station's rules for permit and rig lines. It takes the built station, and a folder to write in.
 set -eu
 station=$1 scratch=$2
 
@@ -125,3 +125,64 @@ expect_remedies "22000 200 15000" "steer:1-1=21000 gross:5=90000" 1
 # One hole takes these tandems to 35 feet 6 inches, which counts as 36 feet.
 expect_remedies "12000 200 16400 48 16400 324 17000 48 17000" "bridge:2-3=40000" 1
 grep -q " 330 " "$scratch/predicted.txt" || fail "a slide doesn't stop at the nearest foot"
+
+semi="12000 200 17000 52 17000 400 18000 48 18000"
+tractor=tractor=3/19000
+
+# A rig line's numbers are all there, read whole and in range.
+for line in tractor= tractor=3/ tractor=/19000 tractor=3/19000/1 tractor=3/19,000 tractor=3/0 tractor=0/19000 \
+  tractor=-3/19000 tractor=3/2147483648 tractor=4294967299/19000 tractor=99999999999999999999/19000; do
+  run $semi $line
+  expect_refusal_of $line
+done
+for numbers in "" 6 6/8 6/8/ 6//8 6/8/8/8 6/8/8x 0/8/8 6/-1/8 6/8/+1 2147483648/8/8 6/65536/8 6/8/65536; do
+  for line in slider=$numbers fifth=$numbers; do
+    run $semi $tractor $line
+    expect_refusal_of $line
+  done
+done
+for numbers in "" 1500 1500/ /540 1500/540/1 1500/5.5 0/540 1500/-1 2147483648/540 1500/2147483648; do
+  run $semi $tractor piece=$numbers
+  expect_refusal_of piece=$numbers
+done
+for lines in "slider=1/0/0 fifth=1/0/0 piece=1/0" "slider=2147483647/65535/65535 fifth=2147483647/65535/65535" \
+  "$(yes piece=2147483647/2147483647 | head -n 3)"; do
+  run $semi $tractor $lines
+  [ $status = 1 ] && grep -qx "No plan was found." "$scratch/out.txt" || fail "$lines gets no verdict"
+done
+
+# Expects line $1 to be refused, and not any of those around it.
+expect_refusal_among() {
+  run $semi $2 $1 $3
+  expect_refusal_of $1
+}
+
+expect_refusal_among slider=6/8/8 gross=81000 "fifth=2/6/6 group=0"
+expect_refusal_among piece=1500/540 "" tandem=40000
+expect_refusal_among slider=4/8/8 "slider=6/0/0 fifth=2/6/6" $tractor
+expect_refusal_among tractor=2/9000 $tractor ""
+expect_refusal_among tractor=3/46001 slider=6/8/8 "axle:4=22000 piece=0/0"
+expect_refusal_among axle:4=22000 slider=6/8/8 tractor=3/46001
+
+# Only the pieces' order matters.
+run $semi $tractor slider=6/8/8 fifth=2/6/6 piece=1500/540 piece=100/0 gross=81000
+mv "$scratch/out.txt" "$scratch/before.txt"
+run $semi piece=1500/540 fifth=2/6/6 gross=81000 piece=100/0 slider=6/8/8 $tractor
+diff -u "$scratch/before.txt" "$scratch/out.txt"
+run $semi $tractor slider=6/8/8 fifth=2/6/6 piece=100/0 piece=1500/540 gross=81000
+grep -qx "Plan: take off 2 pieces, 1600 lb" "$scratch/out.txt" || fail "the pieces aren't reached in order"
+
+# A plan's truck is legal with the same lines, the rig's among them.
+rig="$tractor slider=6/8/8 fifth=2/6/6"
+expect_remedies "$semi" "$rig piece=1500/540 gross=81000" 1
+expect_remedies "$semi" "$rig gross=82000 group:4-5=35000" 1
+expect_remedies "$semi" "tractor=3/43000 piece=3000/0 gross=79000 group:4-5=36000" 1
+
+# Thirty pieces and 15 holes each way have to take under a second. None of these is enough, so the search
+# runs to its end, and the holes' spacings give as many different gaps as they can.
+pieces=$(for piece in $(seq 30); do echo piece=10/$((piece * 15)); done)
+(
+  ulimit -t 1
+  run $semi $tractor slider=31/15/15 fifth=1/15/15 $pieces
+  [ $status = 1 ] && grep -qx "No plan was found." "$scratch/out.txt" || fail "the longest search exits with $status"
+)
