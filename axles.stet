@@ -7,10 +7,12 @@ import ./src/guess_rules {
 }
 import ./src/limits { Limits, find_conflict }
 import ./src/permits { Allowance }
+import ./src/plan_rules { is_the_best }
 import ./src/plans { Plan, find_plan }
 import ./src/remedies { Remedy, find_remedies }
 import ./src/remedy_rules { add_a_body, are_the_best, are_the_remedies }
-import ./src/rigs { Rig }
+import ./src/rig_rules { carries_trailer }
+import ./src/rigs { Rig, Tractor }
 import ./src/rules {
   are_in_order, are_the_excesses, can_make, conflicts, covers_every_run, cures, is_consistent,
   is_covered, is_legal,
@@ -70,6 +72,15 @@ spec fn is_real(problem: Problem, truck: Truck, limits: Limits, bodies: [Body]) 
     :body_not_on_truck(at) => at < bodies.size and bodies[at].lever.rear.last >= truck.weights.size
     :tractor_too_short | :tractor_too_long | :tractor_too_heavy => false
   }
+}
+
+spec fn is_tractors_fault(problem: Problem, truck: Truck, tractor: Tractor) -> Bool {
+  count = tractor.axle_count
+  (problem is :tractor_too_short and count < 2)
+    or (problem is :tractor_too_long and count >= truck.weights.size)
+    or (problem is :tractor_too_heavy
+      and 2 <= count < truck.weights.size
+      and tractor.pounds > truck.weights[..count].sum())
 }
 
 spec fn is_right(verdict: Verdict, truck: Truck, limits: Limits, permit: [Allowance]) -> Bool {
@@ -177,6 +188,27 @@ export fn judge_with_bodies(
 // slide the trailer's axles and the fifth wheel. It guesses nothing.
 export fn judge_with_rig(truck: Truck, limits: Limits, permit: [Allowance], rig: Rig) -> RigVerdict
     fails Problem {
+  claim succeeds == (can_judge(truck, limits) and carries_trailer(truck, rig.tractor))
+  claim if fails problem {
+    is_real(problem, truck, limits, []) or is_tractors_fault(problem, truck, rig.tractor)
+  }
+
+  claim if succeeds {
+    result.total_weight == truck.weights.sum()
+      and result.groups == truck.groups(limits.group_spacing)
+      and are_the_excesses(result.excesses, truck, limits, permit)
+      and are_in_order(result.excesses)
+      and result.excesses.is_empty() == is_legal(truck, limits, permit)
+  }
+
+  claim if succeeds {
+    if is_legal(truck, limits, permit) {
+      result.plan is none
+    } else {
+      is_the_best(result.plan, truck, rig, limits, permit)
+    }
+  }
+
   if rig.tractor.axle_count < 2 { fail :tractor_too_short }
   if rig.tractor.axle_count >= truck.weights.size { fail :tractor_too_long }
   if rig.tractor.fifth_wheel_load(truck) < 0 { fail :tractor_too_heavy }

@@ -1,13 +1,16 @@
 // What a station can rely on, stated of the calls that it makes.
 
-import ./axles { judge, judge_with_bodies }
-import ./src/bodies { Body }
-import ./src/lever { Adjustment }
+import ./axles { judge, judge_with_bodies, judge_with_rig }
+import ./src/bodies { Body, Slider }
+import ./src/lever { Adjustment, Slide }
 import ./src/lever_rules { weight_goes_one_way }
 import ./src/limits { Limits }
 import ./src/permits { Allowance }
+import ./src/plan_rules { steps_give }
+import ./src/plans { Steps }
 import ./src/remedies { Remedy }
 import ./src/remedy_rules { none_would_cure }
+import ./src/rigs { Rig }
 import ./src/rules { can_adjust, is_overweight, local_limit }
 import ./src/truck { Run, Truck }
 
@@ -92,6 +95,64 @@ pub fn no_remedy_is_overlooked(
   after = bodies[choice].lever.predict(truck, adjustment) else return proof_only(true)
   again = judge(after, limits, permit) catch _ { return proof_only(true) }
   proof_only(not (can_adjust(bodies[choice], adjustment) and again.excesses.is_empty()))
+}
+
+// A plan's predicted truck gets a verdict with the same rig and permit. It has no excess, and is
+// lighter by exactly the pieces that came off.
+pub fn plan_passes_when_submitted_again(
+  truck: Truck,
+  limits: Limits,
+  permit: [Allowance],
+  rig: Rig,
+) -> Bool {
+  claim result
+
+  first = judge_with_rig(truck, limits, permit, rig) catch _ { return true }
+  plan = first.plan else return true
+  again = judge_with_rig(plan.predicted, limits, permit, rig) catch _ { return false }
+  taken_off = rig.pieces[..plan.steps.pieces_off].sum(piece => Int(piece.pounds))
+  again.excesses.is_empty() and again.total_weight == first.total_weight - taken_off
+}
+
+// A plan asks for no piece or hole that the rig doesn't have.
+pub fn plan_stays_within_the_rig(
+  truck: Truck,
+  limits: Limits,
+  permit: [Allowance],
+  rig: Rig,
+) -> Bool {
+  claim result
+
+  verdict = judge_with_rig(truck, limits, permit, rig) catch _ { return true }
+  steps = verdict.plan?.steps else return true
+  steps.pieces_off <= rig.pieces.size
+    and ends_at_a_hole(steps.trailer, rig.slider)
+    and ends_at_a_hole(steps.fifth_wheel, rig.fifth_wheel)
+}
+
+fn ends_at_a_hole(slide: Slide?, slider: Slider?) -> Bool {
+  some(taken) = slide else return true
+  some(row) = slider else return false
+  left = if taken.direction == :back { row.holes_back } else { row.holes_forward }
+  taken.inches % row.hole_spacing == 0 and taken.inches / row.hole_spacing <= left
+}
+
+// If any steps that a rig can take give a truck that would pass, an overweight driver gets a plan,
+// and loses no more pieces than those steps would take off.
+pub fn no_piece_comes_off_needlessly(
+  truck: Truck,
+  limits: Limits,
+  permit: [Allowance],
+  rig: Rig,
+  steps: Steps,
+  after: Truck,
+) -> Bool {
+  claim if steps_give(after, truck, rig, steps) { result }
+
+  verdict = judge_with_rig(truck, limits, permit, rig) catch _ { return true }
+  again = judge(after, limits, permit) catch _ { return true }
+  if verdict.excesses.is_empty() or not again.excesses.is_empty() { return true }
+  verdict.plan is some(plan) and plan.steps.pieces_off <= steps.pieces_off
 }
 
 // A truck that's legal without a permit is legal with any.

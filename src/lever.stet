@@ -6,8 +6,8 @@
 part lever_lemmas
 
 import ./lever_rules {
-  arm, force, is_prediction, is_slid, is_transferred, nearest, pairs, position, share,
-  total_position,
+  arm, force, is_hitch_slid, is_prediction, is_slid, is_transferred, is_unloaded, nearest, pairs,
+  position, share, total_position,
 }
 import ./rules { weighs_the_same }
 import ./truck { Inches, Pounds, Run, Truck }
@@ -57,6 +57,15 @@ pub fn Lever.predict(self, truck: Truck, adjustment: Adjustment) -> Truck? {
 // slid along it. The trailer's axles go with it.
 pub fn Lever.slide_hitch(self, truck: Truck, trailer: Run, load: Int, slide: Slide) -> Truck? {
   require truck.has(trailer) and @rear.last < trailer.first
+  claim if result is some(after) { weighs_the_same(after, truck) }
+  claim if result is some(after) {
+    after.weights[..trailer.first].sum() == truck.weights[..trailer.first].sum()
+  }
+
+  claim if result is some(after) { is_hitch_slid(after, truck, self, trailer, load, slide) }
+  claim every after: Truck {
+    if is_hitch_slid(after, truck, self, trailer, load, slide) { result == after }
+  }
 
   inches = rearward(slide.direction, slide.inches)
   shifted = try @transfer(truck, @force_of(i128(load) * inches, truck))
@@ -67,6 +76,11 @@ pub fn Lever.slide_hitch(self, truck: Truck, trailer: Run, load: Int, slide: Sli
 // It's none if that would lift an axle off the ground, or give a weight that's out of range.
 pub fn Lever.unload(self, truck: Truck, pounds: Int, pound_inches: i128) -> Truck? {
   require truck.has(@rear) and pound_inches >= 0
+  claim if result is some(after) { after.weights.sum() == truck.weights.sum() - pounds }
+  claim if result is some(after) { is_unloaded(after, truck, self, pounds, pound_inches) }
+  claim every after: Truck {
+    if is_unloaded(after, truck, self, pounds, pound_inches) { result == after }
+  }
 
   // Cargo that's far behind both supports can have a force too large for an Int.
   from_rear = @wide_force_of(pound_inches, truck)

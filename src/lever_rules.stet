@@ -1,7 +1,7 @@
 // What the lever model says that an adjustment does to a truck. Claims are stated in these terms,
 // which share no code with the lever.
 
-import ./lever { Adjustment, Direction, Lever }
+import ./lever { Adjustment, Direction, Lever, Slide }
 import ./truck { Inches, Pounds, Run, Truck }
 
 pub spec fn toward_rear(direction: Direction, inches: Int) -> Int {
@@ -98,6 +98,44 @@ pub spec fn is_prediction(
         and is_transferred(after.weights, truck.weights, lever, gained)
     }
   }
+}
+
+// Whether `after` is `truck` without cargo that has this weight, and this moment about the front
+// support.
+pub spec fn is_unloaded(
+  after: Truck,
+  truck: Truck,
+  lever: Lever,
+  pounds: Int,
+  pound_inches: Int,
+) -> Bool {
+  from_rear = force(pound_inches, truck.spacings, lever)
+  after.spacings == truck.spacings and every axle in 0..truck.weights.size {
+    after.weights[axle]
+      == truck.weights[axle]
+        + share(from_rear - pounds, lever.front, axle)
+        + share(-from_rear, lever.rear, axle)
+  }
+}
+
+// Whether `after` is `truck` once a trailer, and the load that it puts on a beam, have slid along
+// it.
+pub spec fn is_hitch_slid(
+  after: Truck,
+  truck: Truck,
+  lever: Lever,
+  trailer: Run,
+  load: Int,
+  slide: Slide,
+) -> Bool {
+  inches = toward_rear(slide.direction, slide.inches)
+  is_slid(after.spacings, truck.spacings, trailer, inches)
+    and is_transferred(
+      after.weights,
+      truck.weights,
+      lever,
+      force(load * inches, truck.spacings, lever),
+    )
 }
 
 pub proof fn weight_goes_one_way(

@@ -1,11 +1,17 @@
 // Searches for the best plan that makes an overweight semi legal.
 
 import ./bodies { Slider }
-import ./checks { Check, NotCovered, list_checks, passes }
+import ./checks { Check, NotCovered, are_the_checks, list_checks, passes, passing_is_legal }
 import ./lever { Direction, Slide }
 import ./limits { Limits }
 import ./permits { Allowance }
-import ./rigs { Rig }
+import ./plan_rules {
+  are_ranked, can_do, cannot_beat, inches_of, is_on_holes, is_preferred, is_the_best, slides_give,
+  steps_give,
+}
+import ./rig_rules { carries_trailer, is_fifth_wheel_slid }
+import ./rigs { Rig, Tractor }
+import ./rules { covers_every_run, is_legal, weighs_the_same }
 import ./truck { Inches, Truck }
 
 // What the driver is to do, in this order.
@@ -23,15 +29,43 @@ pub data Plan { steps: Steps, pounds_off: Int, predicted: Truck }
 // Listing them is most of a search's work, and many candidates have the same spacings.
 type KnownChecks = Map<List<Inches>, List<Check>?>
 
+spec fn are_for(
+  listed: List<Check>?,
+  spacings: [Inches],
+  limits: Limits,
+  permit: [Allowance],
+) -> Bool {
+  opaque
+
+  some(checks) = listed else return not covers_every_run(spacings, limits)
+  are_the_checks(checks, spacings, limits, permit)
+}
+
+spec fn are_right(known: KnownChecks, limits: Limits, permit: [Allowance]) -> Bool {
+  every spacings, listed in known { are_for(listed, spacings, limits, permit) }
+}
+
 // This bounds the memory that a search takes. No real rig's slides give so many spacings.
 const most_known_checks = 2000
 
 // One more piece can help, do harm, or make up for the one before, so each count is tried in turn.
 pub fn find_plan(truck: Truck, rig: Rig, limits: Limits, permit: [Allowance]) -> Plan? {
   require rig.tractor.fits(truck)
+  claim is_the_best(result, truck, rig, limits, permit)
 
   var known: KnownChecks = Map()
   for count in 0..=rig.pieces.size {
+    invariant are_right(known, limits, permit)
+
+    // Nothing works with fewer pieces off.
+    invariant every other: Steps {
+      every after: Truck {
+        if steps_give(after, truck, rig, other) and is_legal(after, limits, permit) {
+          other.pieces_off >= count
+        }
+      }
+    }
+
     unloaded = rig.tractor.take_off(truck, rig.pieces[..count]) else continue
     (steps, predicted) = find_slides(unloaded, count, rig, limits, permit, edit known) else continue
     return Plan {
@@ -54,29 +88,122 @@ fn find_slides(
   edit known: KnownChecks,
 ) -> (Steps, Truck)? {
   require rig.tractor.fits(unloaded)
+  proved require carries_trailer(unloaded, rig.tractor) and pieces_off <= rig.pieces.size
+  proved require are_right(known, limits, permit)
+  claim are_right(known, limits, permit)
+
+  claim if result is some((steps, predicted)) {
+    steps.pieces_off == pieces_off
+      and can_do(rig, steps)
+      and slides_give(predicted, unloaded, rig.tractor, steps)
+      and is_legal(predicted, limits, permit)
+      and carries_trailer(predicted, rig.tractor)
+      and weighs_the_same(predicted, unloaded)
+  }
+
+  claim every other: Steps {
+    if other.pieces_off == pieces_off and can_do(rig, other) {
+      cannot_beat(other, result, unloaded, rig, limits, permit)
+    }
+  }
 
   var best: (Steps, Truck)? = none
+  trailer_slides = list_slides(rig.slider)
   fifth_wheel_slides = list_slides(rig.fifth_wheel)
-  for trailer in list_slides(rig.slider) {
-    slid = rig.tractor.slide_trailer(unloaded, trailer) else continue
-    for fifth_wheel in fifth_wheel_slides {
-      // The fifth wheel's later slides cost even more.
-      steps = Steps { pieces_off, trailer, fifth_wheel }
-      if best is some((other, _)) and other.cost() <= steps.cost() { break }
-
-      predicted = rig.tractor.slide_fifth_wheel(slid, fifth_wheel) else continue
-      if would_pass(predicted, limits, permit, edit known) { best = (steps, predicted) }
+  for done, trailer in trailer_slides {
+    invariant every other: Steps {
+      if other.pieces_off == pieces_off
+          and can_do(rig, other)
+          and trailer_slides[..done].has(other.trailer) {
+        cannot_beat(other, best, unloaded, rig, limits, permit)
+      }
     }
+
+    slid = rig.tractor.slide_trailer(unloaded, trailer) else continue
+    so_far = Steps { pieces_off, trailer, fifth_wheel: none }
+    best = finish(
+      so_far,
+      slid,
+      rig.tractor,
+      fifth_wheel_slides,
+      best?.0,
+      limits,
+      permit,
+      edit known,
+    ) else continue
   }
 
   best
 }
 
+// Finishes a plan with the first of the fifth wheel's slides that works, if that's better than
+// `rival`. `slid` is the truck after the steps so far.
+fn finish(
+  so_far: Steps,
+  slid: Truck,
+  tractor: Tractor,
+  slides: [Slide?],
+  rival: Steps?,
+  limits: Limits,
+  permit: [Allowance],
+  edit known: KnownChecks,
+) -> (Steps, Truck)? {
+  proved require carries_trailer(slid, tractor) and are_ranked(slides)
+  proved require if rival is some(other) { other.pieces_off == so_far.pieces_off }
+  proved require are_right(known, limits, permit)
+  claim are_right(known, limits, permit)
+
+  claim if result is some((steps, predicted)) {
+    steps == Steps { ..so_far, fifth_wheel: steps.fifth_wheel }
+      and slides.has(steps.fifth_wheel)
+      and is_fifth_wheel_slid(predicted, slid, tractor, steps.fifth_wheel)
+      and is_legal(predicted, limits, permit)
+      and carries_trailer(predicted, tractor)
+      and weighs_the_same(predicted, slid)
+      and if rival is some(other) { is_preferred(steps, other) } else { true }
+  }
+
+  claim every fifth_wheel in slides {
+    every after: Truck {
+      if is_fifth_wheel_slid(after, slid, tractor, fifth_wheel)
+          and is_legal(after, limits, permit) {
+        (result?.0 else rival) is some(best) and is_preferred(best, Steps { ..so_far, fifth_wheel })
+      }
+    }
+  }
+
+  for fifth_wheel in slides {
+    // The later slides cost even more.
+    steps = Steps { ..so_far, fifth_wheel }
+    if rival is some(other) and other.cost() <= steps.cost() { return none }
+
+    predicted = tractor.slide_fifth_wheel(slid, fifth_wheel) else continue
+    if would_pass(predicted, limits, permit, edit known) { return (steps, predicted) }
+  }
+
+  none
+}
+
 // Begins with no slide. Then the shortest come first, and forward before back.
 fn list_slides(slider: Slider?) -> List<Slide?> {
+  claim every slide in result { is_on_holes(slide, slider) }
+  claim every slide: Slide? {
+    if is_on_holes(slide, slider) { result.has(slide) }
+  }
+
+  claim are_ranked(result)
+
   var slides: List<Slide?> = [none]
   some(holes) = slider else return slides
   for count in 1..=max(holes.holes(:forward), holes.holes(:back)) {
+    invariant are_ranked(slides)
+    invariant every slide in slides { inches_of(slide) <= (count - 1) * holes.hole_spacing }
+    invariant every slide: Slide? {
+      if is_on_holes(slide, slider) and inches_of(slide) / holes.hole_spacing < count {
+        slides.has(slide)
+      }
+    }
+
     inches = Inches.of(count * holes.hole_spacing) else break
     for direction in Direction.all {
       if count <= holes.holes(direction) { slides.push(Slide { direction, inches }) }
@@ -100,11 +227,19 @@ fn Steps.cost(self) -> (Int, Int, Int, Bool, Bool) {
 }
 
 fn would_pass(truck: Truck, limits: Limits, permit: [Allowance], edit known: KnownChecks) -> Bool {
+  proved require are_right(known, limits, permit)
+  claim are_right(known, limits, permit)
+  claim result == is_legal(truck, limits, permit)
+
   if known.size >= most_known_checks { known.clear() }
   listed = known.get_or_insert_by(truck.spacings, () => covering_checks(truck, limits, permit))
-  listed is some(checks) and passes(truck, checks)
+  some(checks) = listed else return false
+  proof passing_is_legal(truck, checks, limits, permit)
+  passes(truck, checks)
 }
 
 fn covering_checks(truck: Truck, limits: Limits, permit: [Allowance]) -> List<Check>? {
+  claim are_for(result, truck.spacings, limits, permit)
+
   list_checks(truck, limits, permit) catch NotCovered(_) { return none }
 }

@@ -2,6 +2,10 @@
 
 import ./bodies { Slider }
 import ./lever { Lever, Slide }
+import ./rig_rules {
+  carries_trailer, is_fifth_wheel_slid, is_taken_off, is_trailer_slid, weight_of,
+}
+import ./rules { weighs_the_same }
 import ./truck { Inches, Pounds, Run, Truck }
 
 // Its first axle steers, and its others drive. `pounds` is its own weight, without a trailer.
@@ -35,6 +39,18 @@ pub fn Tractor.fifth_wheel_load(self, truck: Truck) -> Int {
 // holding the trailer down.
 pub fn Tractor.take_off(self, truck: Truck, pieces: [Piece]) -> Truck? {
   require @fits(truck)
+  claim if result is some(after) {
+    after.spacings == truck.spacings
+      and after.weights.sum() == truck.weights.sum() - weight_of(pieces)
+  }
+
+  claim if result is some(after) {
+    is_taken_off(after, truck, self, pieces) and carries_trailer(after, self)
+  }
+
+  claim every after: Truck {
+    if is_taken_off(after, truck, self, pieces) { result == after }
+  }
 
   pounds = pieces.sum(piece => Int(piece.pounds))
   pound_inches = pieces.sum(piece => i128(piece.pounds) * piece.inches_back)
@@ -44,6 +60,14 @@ pub fn Tractor.take_off(self, truck: Truck, pieces: [Piece]) -> Truck? {
 
 pub fn Tractor.slide_trailer(self, truck: Truck, slide: Slide?) -> Truck? {
   require @fits(truck)
+  claim if result is some(after) {
+    weighs_the_same(after, truck) and is_trailer_slid(after, truck, self, slide)
+  }
+
+  claim if result is some(after) and carries_trailer(truck, self) { carries_trailer(after, self) }
+  claim every after: Truck {
+    if is_trailer_slid(after, truck, self, slide) { result == after }
+  }
 
   some(taken) = slide else return truck
   after = try @trailer(truck).predict(truck, :slide(taken))
@@ -53,6 +77,15 @@ pub fn Tractor.slide_trailer(self, truck: Truck, slide: Slide?) -> Truck? {
 // This leaves the fifth wheel's load as it was.
 pub fn Tractor.slide_fifth_wheel(self, truck: Truck, slide: Slide?) -> Truck? {
   require @fits(truck)
+  proved require carries_trailer(truck, self)
+  claim if result is some(after) {
+    weighs_the_same(after, truck) and is_fifth_wheel_slid(after, truck, self, slide)
+  }
+
+  claim if result is some(after) { carries_trailer(after, self) }
+  claim every after: Truck {
+    if is_fifth_wheel_slid(after, truck, self, slide) { result == after }
+  }
 
   some(taken) = slide else return truck
   trailer = @trailer(truck)
