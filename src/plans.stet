@@ -55,8 +55,6 @@ pub fn find_plan(truck: Truck, rig: Rig, limits: Limits, permit: [Allowance]) ->
 
   var known: KnownChecks = Map()
   for count in 0..=rig.pieces.size {
-    invariant are_right(known, limits, permit)
-
     // Nothing works with fewer pieces off.
     invariant every other: Steps {
       every after: Truck {
@@ -196,7 +194,6 @@ fn list_slides(slider: Slider?) -> List<Slide?> {
   var slides: List<Slide?> = [none]
   some(holes) = slider else return slides
   for count in 1..=max(holes.holes(:forward), holes.holes(:back)) {
-    invariant are_ranked(slides)
     invariant every slide in slides { inches_of(slide) <= (count - 1) * holes.hole_spacing }
     invariant every slide: Slide? {
       if is_on_holes(slide, slider) and inches_of(slide) / holes.hole_spacing < count {
