@@ -1,7 +1,8 @@
 # axles
 A C library for weigh stations. It checks every run of a truck's consecutive axles against the local
 limits and any permit, and states each excess. Then it suggests an axle slide or a load shift that
-would make the truck legal. Weights are whole pounds, and distances are whole inches.
+would make the truck legal, or for a semi, a plan of what to unload and slide. Weights are whole pounds,
+and distances are whole inches.
 
 ## Try it
 hosts/c/station.c is a small caller. It takes each axle's weight, with the spacings between them.
@@ -25,6 +26,22 @@ Add `group:4-5=36000` to that command, and the truck has a permit that makes it 
 after the colon counts axles, so `group:2` is every pair, and the fourth axle is `axle:4-4`. The station
 refuses a line that can't apply, such as `axle:4=22000` or `gross:2-5=90000`, and says why. NOTES.md has
 the rules.
+
+For a semi's plan, describe the rig among those lines. `tractor=AXLES/POUNDS` gives the tractor's axle count
+and its own weight. `slider=INCHES/FORWARD/BACK` gives the inches between the trailer's holes and how many are
+left each way, and `fifth=` does the same for the fifth wheel. Each `piece=POUNDS/INCHES` can come off, in the
+order given, and is that far behind the middle of the drive axles.
+
+    out/station 12000 200 17000 52 17000 400 18000 48 18000 gross=81000 \
+      tractor=3/19000 slider=6/8/8 fifth=2/6/6 piece=1500/540 piece=1500/540
+
+After the groups and the excesses, it prints:
+```text
+Plan: take off 1 piece, 1500 lb
+Plan: slide axles 4-5 back 6 in
+Plan: slide the fifth wheel forward 8 in
+  predicted: 12982 200 16884 52 16884 398 16875 48 16875
+```
 
 ## Call it
 out/axles.h describes each type. The library numbers axles from 0, and keeps no state.
@@ -68,13 +85,19 @@ refuses all later calls, even after `axles_free_heap`.
   A remedy may leave as little as one pound on an axle, since the library doesn't know the empty weights.
   `axles_try_judge` guesses what can move (see NOTES.md). If you know, pass that to
   `axles_try_judge_with_bodies`, where an empty list skips the search.
+- **A plan** comes from `axles_try_judge_with_rig`, which takes an `axles_Rig` and guesses nothing. It returns
+  the groups, the excesses and at most one plan, whose steps are to take off pieces, slide the trailer's
+  axles and slide the fifth wheel. It uses the same lever model, so reweigh the truck after a plan too.
 
-A search that finds nothing can take about 5 ms for five axles, 60 ms for 30, a second for 100, and six
-seconds for 200.
+A search for remedies that finds nothing can take about 5 ms for five axles, 60 ms for 30, a second for 100,
+and six seconds for 200. A search for a plan that finds nothing tries each count of pieces with each pair of
+holes. On five axles with 30 pieces, that takes about 20 ms for 15 holes each way on both slides, and under a
+second for 200. With tens of thousands of holes on both, it can take minutes.
 
 ## What's proved
-These hold of both `judge` and `judge_with_bodies`, for every call that returns. The claims are in
-axles.stet and proved.stet, and src/rules.stet and the src/*_rules.stet files define their terms.
+These hold for every call that returns. The excesses are those of all three calls, the remedies those of
+`judge` and `judge_with_bodies`, and the plans those of `judge_with_rig`. The claims are in axles.stet and
+proved.stet, and src/rules.stet and the src/*_rules.stet files define their terms.
 
 **Excesses**
 - Every overweight run is listed exactly once, in order of first axle and then of last. Each excess is
@@ -83,8 +106,9 @@ axles.stet and proved.stet, and src/rules.stet and the src/*_rules.stet files de
 - The groups cover the axles in order, and split exactly at the gaps longer than the group spacing.
 - A limit is raised only by an allowance that names it, and only to that allowance's figure. A truck
   that's legal without a permit is legal with any.
-- A verdict is refused exactly when table rows conflict, a run has no limit, or a body isn't on the
-  truck. The row, run or body that's named really has that fault.
+- A verdict is refused exactly when table rows conflict, a run has no limit, a body isn't on the truck,
+  or a tractor has fewer than two axles, leaves the trailer none or weighs more than its axles do. The
+  row, run, body or tractor that's named really has that fault.
 
 **Remedies**
 - A remedy's predicted truck is what the lever model gives for the slide or shift beside it, to the pound
@@ -103,8 +127,17 @@ axles.stet and proved.stet, and src/rules.stet and the src/*_rules.stet files de
   that rests on the steer axle. A shift moves at most 20,000 pounds, and no further than from one
   support to the other.
 
+**Plans**
+- A plan's predicted truck is what its steps give by the rules in NOTES.md, to the pound and the inch. No
+  step leaves an axle under a pound, a spacing under an inch or the fifth wheel's load below zero.
+- That truck is lighter by exactly the pieces taken off, and has no excess when it's submitted again with the
+  same limits, permit and rig. The search checks each candidate on every call, and drops those that fail.
+- A plan takes off only the first of the pieces that were given, and each slide ends at one of its holes.
+- An overweight truck gets a plan whenever any steps within its rig would work, and it's the best of them in
+  the order that NOTES.md gives. So no piece comes off if fewer would do. A legal truck gets no plan.
+
 ## Where the proofs stop
-- They take the caller's tables, permit and bodies as given.
+- They take the caller's tables, permit, bodies and rig as given.
 - Nothing here compares the lever model with a real truck, or shows that a real truck can move what
   `judge` guesses that it can.
 - They don't show that a call returns. Arguments' ranges and arithmetic overflow are checked at run time,
@@ -115,10 +148,11 @@ axles.stet and proved.stet, and src/rules.stet and the src/*_rules.stet files de
 - The C interface and the station. hosts/c/test_station.sh tries each kind of permit line with each count
   and run, on one axle and on four, and checks that it's refused or raises just the limits that it names.
   It also resubmits some remedies with their permits. test/hosts.sh checks that a number is read whole,
-  and that all 45 excesses of a nine-axle truck are printed.
+  and that all 45 excesses of a nine-axle truck are printed. For plans, those two scripts check what's printed,
+  which rig lines are refused, and that 30 pieces with 15 holes each way take under a second.
 - The federal tables. hosts/c/test_federal.c compares them with a second statement of the law, at each
   inch of span up to 200 feet for two to nine axles, and for each kind of limit by itself. Both were
   written from memory, and neither has been checked against the published text.
 
-tests/model.tests also compares verdicts and remedies with a plain model that has its own lever and its
-own guess, in case the code and a claim share a mistake.
+tests/model.tests also compares verdicts, remedies and plans with a plain model that has its own lever and
+its own guess, in case the code and a claim share a mistake.
