@@ -1,7 +1,9 @@
 # Notes
 
 ## Open questions
-None.
+- The kingpin ticket doesn't mention plans, but sliding the trailer's axles changes that distance. By rules 5
+  and 11, a plan has to end within the kingpin limit, and a truck that's only overlength gets a plan too.
+  So giving the distance can cost a driver a piece of cargo, or leave no plan. Is that what's wanted?
 
 ## Rules that must always hold
 1. No overweight run of axles is missed, even on a truck that's under its gross limit.
@@ -10,7 +12,7 @@ None.
 3. A permit relaxes only the limits that it names, and never makes things worse for its holder.
 4. A remedy never changes the truck's total weight, and a plan lowers it by exactly the pieces taken off.
 5. A driver who follows a remedy or a plan, and gets the predicted weights, passes every check with the
-   same permit.
+   same permit. For a plan, that includes the kingpin limit, if one was given.
 6. Only what can move is asked to move, and no further than it can go. A plan stays within the holes and
    pieces that were given.
 7. A permit line that the station accepts raises only the limits that it names.
@@ -19,9 +21,14 @@ None.
 10. The station reads a number whole or refuses it, so `18,000` is never 18.
 11. A plan is found whenever one exists, and no piece comes off if the rig's slides could make the truck
     legal with fewer off.
+12. An overlength truck is never called legal, whatever its permit, and the inches over are exact.
+13. When no kingpin distance is given, the weights and spacings alone decide whether a truck is legal.
 
 ## Other rules
 - A weight that equals its limit is legal. There's no tolerance for the scales.
+- A rig may give its kingpin distance, as it was taped, with the local limit. A truck is overlength if the
+  distance is greater, and fine if it's equal. That's stated in inches, apart from the excesses. The distance
+  isn't compared with the spacings.
 - A weight or a spacing below 1 is rejected. A raised axle has to be left out, since it would otherwise
   count toward a higher bridge limit.
 - A run that breaks several limits is one excess, against the lowest. Ties go to an axle limit, then
@@ -37,7 +44,7 @@ None.
   the local one is ignored. The library also ignores an allowance that can't apply.
 - A gross permit doesn't lift the bridge limit on the whole truck. It has to name both.
 - A remedy is one slide or one shift that cures every excess. Only a plan combines steps, slides the fifth
-  wheel or unloads. Neither is checked against laws on length or kingpin distance.
+  wheel or unloads. Only a plan is held to a kingpin limit, and neither is checked against other laws on length.
 - Each body gets its shortest slide and then its lightest shift, and forward wins a tie. A legal truck
   gets none.
 - A transfer is rounded to the nearest pound, or to the even one on a tie. A support's axles share it
@@ -56,12 +63,14 @@ None.
   is rounded and shared like a remedy's transfer.
   1. Take off the first so many pieces. The trailer's axles lose the sum of weight times distance, over the
      distance between their middle and the drives', rounded once. The drives lose the rest, or gain.
-  2. Slide the trailer's axles against the drives.
+  2. Slide the trailer's axles against the drives. Sliding back adds those inches to the kingpin distance,
+     and sliding forward takes them off. No other step changes it, since the kingpin is part of the trailer.
   3. Slide the fifth wheel, whose load is what the tractor's axles now weigh, less the tractor's own weight.
      Sliding forward moves load times inches, over the distance from axle 1 to the middle of the drives,
      from the drives to axle 1, and shortens the gap behind the drives. Sliding back does the reverse.
-- No step may leave an axle under one pound, a spacing under one inch or the fifth wheel's load below zero.
-  Nor may it take a weight or a spacing past 2147483647. Only the final truck has to be legal.
+- No step may leave an axle under one pound, a spacing or the kingpin distance under one inch, or the fifth
+  wheel's load below zero. Nor may it take a weight or a spacing past 2147483647. Only the final truck has to
+  be legal.
 - The plan is the one with the fewest pieces off, then the fewest slides, then the fewest inches in all,
   then the shorter fifth-wheel slide. Then forward wins, for the trailer first. A legal truck gets none.
 - A truck gets no verdict, even if it's legal, when its tractor has fewer than two axles, leaves the trailer
@@ -80,12 +89,15 @@ None.
   - puts a limit where it can never apply: `steer` on any run but 1-1, `axle` on 1-1 or on several axles,
     `group` or `bridge` on one axle or a count of 1, or `gross` on a run that isn't the whole truck.
   - has a figure that isn't a whole number from 1 to 2147483647, in digits alone.
-- The station takes the rig lines `tractor`, `slider`, `fifth` and `piece` among its permit lines, in any
-  order, and reaches the pieces in the order that they're given. It refuses:
-  - a tractor that the library refuses, a second `tractor`, `slider` or `fifth`, and any of the others
-    without `tractor`.
+- The station takes the rig lines `tractor`, `slider`, `fifth`, `piece` and `kingpin` among its permit lines,
+  in any order, and reaches the pieces in the order that they're given. It refuses:
+  - a tractor that the library refuses, a second `tractor`, `slider`, `fifth` or `kingpin`, and any of the
+    others without `tractor`.
   - a number that's missing, extra, not in digits alone or out of range. Holes go from 0 to 65535, a piece's
     distance from 0 to 2147483647, and other inches and pounds from 1 to 2147483647.
+- The station exits 1 for an overlength truck, and prints its `Kingpin:` line after any excesses and before the
+  plan. Its first line says `Overweight` if there's an excess, and otherwise `Overlength`. A plan's `predicted:`
+  line has no kingpin distance, so that it can be given again without a rig.
 - A refusal exits 2 with no verdict. On standard error it quotes the first such permit or rig line and says
   in plain words what's wrong, with no source file or type name. Spacings play no part in it, and weights
   only for a tractor that's too heavy.
