@@ -11,13 +11,13 @@ import ./src/plan_rules { is_the_best }
 import ./src/plans { Plan, find_plan }
 import ./src/remedies { Remedy, find_remedies }
 import ./src/remedy_rules { add_a_body, are_the_best, are_the_remedies }
-import ./src/rig_rules { carries_trailer }
+import ./src/rig_rules { carries_trailer, inches_too_long }
 import ./src/rigs { Rig, Tractor }
 import ./src/rules {
   are_in_order, are_the_excesses, can_make, conflicts, covers_every_run, cures, is_consistent,
   is_covered, is_legal,
 }
-import ./src/truck { Group, Run, Truck }
+import ./src/truck { Group, Inches, Run, Truck }
 
 pub data Verdict {
   total_weight: Int,
@@ -29,15 +29,18 @@ pub data Verdict {
   remedies: List<Remedy>,
 }
 
-// A verdict on a tractor and one trailer, with a plan in place of remedies.
+// A verdict on a tractor and one trailer, with a plan in place of remedies. The truck is legal if
+// it has no excess and no overlength.
 pub data RigVerdict {
   total_weight: Int,
   // From front to back.
   groups: List<Group>,
-  // In order of first axle, and then of last. The truck is legal if there are none.
+  // In order of first axle, and then of last.
   excesses: List<Excess>,
   // It's none if the truck is legal, or if nothing that the rig can do would make it so.
   plan: Plan?,
+  // How far the kingpin distance is over its limit. It's none if it isn't, or wasn't given.
+  overlength: Inches?,
 }
 
 // Why a truck got no verdict.
@@ -184,8 +187,8 @@ export fn judge_with_bodies(
   }
 }
 
-// Checks a tractor and one trailer as `judge` does, and plans which pieces to take off and how to
-// slide the trailer's axles and the fifth wheel. It guesses nothing.
+// Checks a tractor and one trailer as `judge` does, and any kingpin distance too. It plans which
+// pieces to take off and how to slide the trailer's axles and the fifth wheel, and guesses nothing.
 export fn judge_with_rig(truck: Truck, limits: Limits, permit: [Allowance], rig: Rig) -> RigVerdict
     fails Problem {
   claim succeeds == (can_judge(truck, limits) and carries_trailer(truck, rig.tractor))
@@ -201,6 +204,7 @@ export fn judge_with_rig(truck: Truck, limits: Limits, permit: [Allowance], rig:
       and result.excesses.is_empty() == is_legal(truck, limits, permit)
   }
 
+  claim if succeeds { (result.overlength else 0) == inches_too_long(rig) }
   claim if succeeds {
     if is_legal(truck, limits, permit) {
       result.plan is none
@@ -215,5 +219,5 @@ export fn judge_with_rig(truck: Truck, limits: Limits, permit: [Allowance], rig:
 
   Verdict { total_weight, groups, excesses, .. } = judge_with_bodies(truck, limits, permit, [])
   plan = if excesses.is_empty() { none } else { find_plan(truck, rig, limits, permit) }
-  RigVerdict { total_weight, groups, excesses, plan }
+  RigVerdict { total_weight, groups, excesses, plan, overlength: rig.overlength() }
 }

@@ -3,7 +3,7 @@ import ./src/lever { Lever }
 import ./src/plans { Steps }
 import ./src/rigs { Tractor }
 import ./src/samples {
-  allow, back, federal, forward, piece, row, run, semi, shift, slide, trailer, usual_rig,
+  allow, back, federal, forward, piece, row, run, semi, shift, slide, taped, trailer, usual_rig,
 }
 
 test "a verdict has the total, the groups and the excesses" {
@@ -110,6 +110,7 @@ test "a rig's verdict has judge's groups and excesses, and a plan that passes wh
     groups,
     excesses,
     plan: Plan { steps, pounds_off: 1500, predicted },
+    overlength: none,
   }
 
   again = judge_with_rig(predicted, federal(), permit, rig)
@@ -119,6 +120,24 @@ test "a rig's verdict has judge's groups and excesses, and a plan that passes wh
 test "a legal truck gets no plan" {
   truck = semi([12_000, 15_000, 15_000, 15_000, 15_000])
   expect judge_with_rig(truck, federal(), [], usual_rig([piece(1500, 540)])).plan is none
+}
+
+test "a truck is overlength by the inches that its kingpin distance is past the limit" {
+  truck = semi([12_000, 15_000, 15_000, 16_000, 16_000])
+  most = 2_147_483_647
+  expect judge_with_rig(truck, federal(), [], taped(481, 480)).overlength == 1
+  expect judge_with_rig(truck, federal(), [], taped(most, 1)).overlength == most - 1
+
+  within = each(taped(480, 480), taped(1, most), usual_rig())
+  expect judge_with_rig(truck, federal(), [], within).overlength is none
+}
+
+test "overlength is kept apart from the excesses, and no permit excuses it" {
+  truck = semi([12_000, 15_000, 15_000, 18_000, 17_000])
+  generous = [allow(:group, 36_000), allow(:gross, 90_000), allow(:bridge, 90_000)]
+  permit = generous[..each(0, 3)]
+  verdict = judge_with_rig(truck, federal(), permit, taped(492, 480))
+  expect verdict.overlength == 12 and verdict.excesses == judge(truck, federal(), permit).excesses
 }
 
 fn judge_tractor(axle_count: Int, pounds: Int) -> RigVerdict {

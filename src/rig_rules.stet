@@ -4,13 +4,19 @@
 
 import ./lever { Lever, Slide }
 import ./lever_rules { is_hitch_slid, is_prediction, is_unloaded }
-import ./rigs { Piece, Tractor }
+import ./rigs { Piece, Rig, Tractor }
 import ./truck { Run, Truck }
 
 // Whether the truck has this tractor and a trailer, and the fifth wheel's load isn't below zero.
 pub spec fn carries_trailer(truck: Truck, tractor: Tractor) -> Bool {
   2 <= tractor.axle_count < truck.weights.size
     and truck.weights[..tractor.axle_count].sum() >= tractor.pounds
+}
+
+// It's 0 if the kingpin distance is within its limit, or wasn't given.
+pub spec fn inches_too_long(rig: Rig) -> Int {
+  some(kingpin) = rig.kingpin else return 0
+  if kingpin.distance > kingpin.limit { kingpin.distance - kingpin.limit } else { 0 }
 }
 
 // The drive axles, and then the trailer's.

@@ -3,7 +3,7 @@
 import ./bodies { Slider }
 import ./lever { Lever, Slide }
 import ./rig_rules {
-  carries_trailer, is_fifth_wheel_slid, is_taken_off, is_trailer_slid, weight_of,
+  carries_trailer, inches_too_long, is_fifth_wheel_slid, is_taken_off, is_trailer_slid, weight_of,
 }
 import ./rules { weighs_the_same }
 import ./truck { Inches, Pounds, Run, Truck }
@@ -16,6 +16,10 @@ pub type InchesOrZero = Int where 0 <= it <= 2_147_483_647
 // Cargo that can come off, and how far it is behind the mean position of the drive axles.
 pub data Piece { pounds: Pounds, inches_back: InchesOrZero }
 
+// The distance from the trailer's kingpin to whichever point on its axles the local law names, and
+// the most that the law allows.
+pub data Kingpin { distance: Inches, limit: Inches }
+
 // What can be done to a semi. The axles behind the tractor's are the trailer's.
 pub data Rig {
   tractor: Tractor,
@@ -24,6 +28,16 @@ pub data Rig {
   fifth_wheel: Slider?,
   // In the order that they're reached.
   pieces: List<Piece>,
+  // Without this, the distance isn't checked.
+  kingpin: Kingpin? = none,
+}
+
+// Returns how far the kingpin distance is over its limit, or none if it isn't.
+pub fn Rig.overlength(self) -> Inches? {
+  claim (result else 0) == inches_too_long(self)
+
+  kingpin = try @kingpin
+  Inches.of(kingpin.distance - kingpin.limit)
 }
 
 // Returns whether the truck has this tractor's steer and drive axles, and a trailer behind them.

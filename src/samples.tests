@@ -4,7 +4,7 @@ import ./bodies { Slider }
 import ./lever { Adjustment, Direction, Lever, Shift, Slide }
 import ./limits { LimitKind, Limits, Row, TandemException }
 import ./permits { Allowance, Scope }
-import ./rigs { InchesOrZero, Piece, Rig, Tractor }
+import ./rigs { InchesOrZero, Kingpin, Piece, Rig, Tractor }
 import ./truck { Inches, Pounds, Run, Truck }
 
 pub fn run(first: Size, last: Size) -> Run { Run { first, last } }
@@ -48,6 +48,10 @@ pub fn usual_rig(pieces: [Piece] = []) -> Rig {
     fifth_wheel: holes(2, 6, 6),
     pieces,
   }
+}
+
+pub fn taped(distance: Inches, limit: Inches, rig: Rig = usual_rig()) -> Rig {
+  Rig { ..rig, kingpin: Kingpin { distance, limit } }
 }
 
 // The US Interstate limits, for up to nine axles. These round a span down to whole feet, where the

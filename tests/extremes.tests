@@ -5,7 +5,7 @@ import ../src/bodies { Body, Cargo, Slider }
 import ../src/lever { Lever }
 import ../src/limits { Limits }
 import ../src/permits { Allowance }
-import ../src/rigs { Piece, Rig, Tractor }
+import ../src/rigs { Kingpin, Piece, Rig, Tractor }
 import ../src/samples { holes, row, run }
 import ../src/truck { Inches, Pounds, Truck }
 
@@ -67,6 +67,7 @@ test "any rig that fits a covered truck gets a verdict" (
   own_weight: Pounds,
   hole_spacings: (Inches, Inches),
   pieces: List<Piece>,
+  kingpin: Kingpin?,
 ) {
   truck = truck_of(axles)
   axle_count = each(2..5)
@@ -75,6 +76,7 @@ test "any rig that fits a covered truck gets a verdict" (
     slider: holes(hole_spacings.0, 2, 2),
     fifth_wheel: holes(hole_spacings.1, 2, 2),
     pieces,
+    kingpin,
   }
 
   verdict = judge_with_rig(truck, covering(limits, truck, bridge), [], rig)

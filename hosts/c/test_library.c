@@ -114,6 +114,23 @@ static void test_plan(void) {
   axles_drop_RigVerdict(&answer.ok);
 }
 
+static void test_overlength(void) {
+  axles_Truck truck = semi((int64_t[]){12000, 15000, 15000, 16000, 16000});
+  axles_Rig rig = {
+    .tractor = {.axle_count = 3, .pounds = 19000},
+    .kingpin = {.is_some = true, .value = {.distance = 492, .limit = 480}},
+  };
+  axles_RigVerdictOrProblem answer = axles_judge_with_rig(&truck, &limits, no_permit, &rig);
+  EXPECT(answer.kind == axles_RigVerdictOrProblem_ok && answer.ok.excesses.size == 0);
+  EXPECT(answer.ok.overlength.is_some && answer.ok.overlength.value == 12);
+  axles_drop_RigVerdict(&answer.ok);
+
+  rig.kingpin.value.limit = 0;
+  axles_Heap heap = {0};
+  EXPECT(axles_try_judge_with_rig(&heap, &truck, &limits, no_permit, &rig, &answer) == axles_PANICKED);
+  axles_free_heap(&heap);
+}
+
 static int tractor_problem(int64_t axle_count, int64_t pounds) {
   axles_Truck truck = semi((int64_t[]){12000, 15000, 15000, 18000, 17000});
   axles_Rig rig = {.tractor = {.axle_count = axle_count, .pounds = pounds}};
@@ -199,6 +216,7 @@ int main(void) {
   test_remedies_pass_when_submitted_again();
   test_described_body();
   test_plan();
+  test_overlength();
   test_bad_tractors();
   test_long_truck();
   test_missing_table();
