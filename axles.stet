@@ -206,7 +206,7 @@ export fn judge_with_rig(truck: Truck, limits: Limits, permit: [Allowance], rig:
 
   claim if succeeds { (result.overlength else 0) == inches_too_long(rig) }
   claim if succeeds {
-    if is_legal(truck, limits, permit) {
+    if is_legal(truck, limits, permit) and inches_too_long(rig) == 0 {
       result.plan is none
     } else {
       is_the_best(result.plan, truck, rig, limits, permit)
@@ -218,6 +218,12 @@ export fn judge_with_rig(truck: Truck, limits: Limits, permit: [Allowance], rig:
   if rig.tractor.fifth_wheel_load(truck) < 0 { fail :tractor_too_heavy }
 
   Verdict { total_weight, groups, excesses, .. } = judge_with_bodies(truck, limits, permit, [])
-  plan = if excesses.is_empty() { none } else { find_plan(truck, rig, limits, permit) }
-  RigVerdict { total_weight, groups, excesses, plan, overlength: rig.overlength() }
+  overlength = rig.overlength()
+  plan = if excesses.is_empty() and overlength is none {
+    none
+  } else {
+    find_plan(truck, rig, limits, permit)
+  }
+
+  RigVerdict { total_weight, groups, excesses, plan, overlength }
 }

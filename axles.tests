@@ -119,7 +119,8 @@ test "a rig's verdict has judge's groups and excesses, and a plan that passes wh
 
 test "a legal truck gets no plan" {
   truck = semi([12_000, 15_000, 15_000, 15_000, 15_000])
-  expect judge_with_rig(truck, federal(), [], usual_rig([piece(1500, 540)])).plan is none
+  rig = usual_rig([piece(1500, 540)])
+  expect judge_with_rig(truck, federal(), [], each(rig, taped(480, 480, rig))).plan is none
 }
 
 test "a truck is overlength by the inches that its kingpin distance is past the limit" {
@@ -138,6 +139,12 @@ test "overlength is kept apart from the excesses, and no permit excuses it" {
   permit = generous[..each(0, 3)]
   verdict = judge_with_rig(truck, federal(), permit, taped(492, 480))
   expect verdict.overlength == 12 and verdict.excesses == judge(truck, federal(), permit).excesses
+}
+
+test "a truck that's only overlength gets a plan" {
+  truck = semi([12_000, 15_000, 15_000, 16_000, 16_000])
+  expect judge_with_rig(truck, federal(), [], taped(492, 480)).plan?.steps
+    == Steps { pieces_off: 0, trailer: forward(12), fifth_wheel: none }
 }
 
 fn judge_tractor(axle_count: Int, pounds: Int) -> RigVerdict {

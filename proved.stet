@@ -10,9 +10,9 @@ import ./src/plan_rules { steps_give }
 import ./src/plans { Steps }
 import ./src/remedies { Remedy }
 import ./src/remedy_rules { none_would_cure }
-import ./src/rigs { Rig }
+import ./src/rigs { Kingpin, Rig }
 import ./src/rules { can_adjust, is_overweight, local_limit }
-import ./src/truck { Run, Truck }
+import ./src/truck { Inches, Run, Truck }
 
 // A remedy's predicted truck gets a verdict, with the same total and no excess.
 pub fn remedy_passes_when_submitted_again(
@@ -97,8 +97,8 @@ pub fn no_remedy_is_overlooked(
   proof_only(not (can_adjust(bodies[choice], adjustment) and again.excesses.is_empty()))
 }
 
-// A plan's predicted truck gets a verdict with the same rig and permit. It has no excess, and is
-// lighter by exactly the pieces that came off.
+// A plan's predicted truck gets a verdict with the same rig and permit, once any kingpin distance
+// is taped again. It's legal, and is lighter by exactly the pieces that came off.
 pub fn plan_passes_when_submitted_again(
   truck: Truck,
   limits: Limits,
@@ -109,9 +109,20 @@ pub fn plan_passes_when_submitted_again(
 
   first = judge_with_rig(truck, limits, permit, rig) catch _ { return true }
   plan = first.plan else return true
-  again = judge_with_rig(plan.predicted, limits, permit, rig) catch _ { return false }
+  retaped = tape_again(rig, plan.steps) else return false
+  again = judge_with_rig(plan.predicted, limits, permit, retaped) catch _ { return false }
   taken_off = rig.pieces[..plan.steps.pieces_off].sum(piece => Int(piece.pounds))
-  again.excesses.is_empty() and again.total_weight == first.total_weight - taken_off
+  again.excesses.is_empty()
+    and again.overlength is none
+    and again.total_weight == first.total_weight - taken_off
+}
+
+// Returns the rig with the kingpin distance that these steps leave, or none if that's out of range.
+fn tape_again(rig: Rig, steps: Steps) -> Rig? {
+  some(kingpin) = rig.kingpin else return rig
+  some(slide) = steps.trailer else return rig
+  gain = if slide.direction == :back { slide.inches } else { -slide.inches }
+  Rig { ..rig, kingpin: Kingpin { ..kingpin, distance: try Inches.of(kingpin.distance + gain) } }
 }
 
 // A plan asks for no piece or hole that the rig doesn't have.
@@ -137,8 +148,8 @@ fn ends_at_a_hole(slide: Slide?, slider: Slider?) -> Bool {
   taken.inches % row.hole_spacing == 0 and taken.inches / row.hole_spacing <= left
 }
 
-// If any steps that a rig can take give a truck that would pass, an overweight driver gets a plan,
-// and loses no more pieces than those steps would take off.
+// If any steps that a rig can take give a truck that would pass, a driver who's overweight or
+// overlength gets a plan, and loses no more pieces than those steps would take off.
 pub fn no_piece_comes_off_needlessly(
   truck: Truck,
   limits: Limits,
@@ -151,7 +162,9 @@ pub fn no_piece_comes_off_needlessly(
 
   verdict = judge_with_rig(truck, limits, permit, rig) catch _ { return true }
   again = judge(after, limits, permit) catch _ { return true }
-  if verdict.excesses.is_empty() or not again.excesses.is_empty() { return true }
+  retaped = tape_again(rig, steps) else return true
+  if verdict.excesses.is_empty() and verdict.overlength is none { return true }
+  if not again.excesses.is_empty() or retaped.overlength() is not none { return true }
   verdict.plan is some(plan) and plan.steps.pieces_off <= steps.pieces_off
 }
 

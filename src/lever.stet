@@ -90,7 +90,7 @@ pub fn Lever.unload(self, truck: Truck, pounds: Int, pound_inches: i128) -> Truc
   Truck { weights: try add_evenly(lightened, @rear, -Int(from_rear)), spacings: truck.spacings }
 }
 
-fn rearward(direction: Direction, inches: Inches) -> Int {
+pub fn rearward(direction: Direction, inches: Inches) -> Int {
   match direction {
     :forward => -inches
     :back => inches

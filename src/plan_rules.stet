@@ -7,7 +7,8 @@ import ./limits { Limits }
 import ./permits { Allowance }
 import ./plans { Plan, Steps }
 import ./rig_rules {
-  carries_trailer, is_fifth_wheel_slid, is_taken_off, is_trailer_slid, weight_of,
+  carries_trailer, is_fifth_wheel_slid, is_taken_off, is_trailer_slid, leaves_kingpin_legal,
+  weight_of,
 }
 import ./rigs { Rig, Tractor }
 import ./rules { can_slide, is_legal }
@@ -46,6 +47,7 @@ pub spec fn steps_give(after: Truck, truck: Truck, rig: Rig, steps: Steps) -> Bo
 pub spec fn works(plan: Plan, truck: Truck, rig: Rig, limits: Limits, permit: [Allowance]) -> Bool {
   steps_give(plan.predicted, truck, rig, plan.steps)
     and is_legal(plan.predicted, limits, permit)
+    and leaves_kingpin_legal(rig, plan.steps.trailer)
     and carries_trailer(plan.predicted, rig.tractor)
     and plan.pounds_off == weight_of(rig.pieces[..plan.steps.pieces_off])
     and plan.predicted.weights.sum() == truck.weights.sum() - plan.pounds_off
@@ -98,14 +100,16 @@ pub spec fn is_the_best(
   (if plan is some(found) { works(found, truck, rig, limits, permit) } else { true })
     and every other: Steps {
       every after: Truck {
-        if steps_give(after, truck, rig, other) and is_legal(after, limits, permit) {
+        if steps_give(after, truck, rig, other)
+            and is_legal(after, limits, permit)
+            and leaves_kingpin_legal(rig, other.trailer) {
           plan is some(found) and is_preferred(found.steps, other)
         }
       }
     }
 }
 
-// Whether a plan's slides would leave the unloaded truck overweight, or are no better than `best`.
+// Whether a plan's slides would leave the unloaded truck illegal, or are no better than `best`.
 pub spec fn cannot_beat(
   steps: Steps,
   best: (Steps, Truck)?,
@@ -115,7 +119,9 @@ pub spec fn cannot_beat(
   permit: [Allowance],
 ) -> Bool {
   every after: Truck {
-    if slides_give(after, unloaded, rig.tractor, steps) and is_legal(after, limits, permit) {
+    if slides_give(after, unloaded, rig.tractor, steps)
+        and is_legal(after, limits, permit)
+        and leaves_kingpin_legal(rig, steps.trailer) {
       best is some((found, _)) and is_preferred(found, steps)
     }
   }

@@ -1,4 +1,4 @@
-// Searches for the best plan that makes an overweight semi legal.
+// Searches for the best plan that makes an overweight or overlength semi legal.
 
 import ./bodies { Slider }
 import ./checks { Check, NotCovered, are_the_checks, list_checks, passes, passing_is_legal }
@@ -9,7 +9,7 @@ import ./plan_rules {
   are_ranked, can_do, cannot_beat, inches_of, is_on_holes, is_preferred, is_the_best, slides_give,
   steps_give,
 }
-import ./rig_rules { carries_trailer, is_fifth_wheel_slid }
+import ./rig_rules { carries_trailer, is_fifth_wheel_slid, leaves_kingpin_legal }
 import ./rigs { Rig, Tractor }
 import ./rules { covers_every_run, is_legal, weighs_the_same }
 import ./truck { Inches, Truck }
@@ -22,7 +22,7 @@ pub data Steps {
   fifth_wheel: Slide?,
 }
 
-// Steps that cure every excess, and the weights and spacings that they should give.
+// Steps that make the truck legal, and the weights and spacings that they should give.
 pub data Plan { steps: Steps, pounds_off: Int, predicted: Truck }
 
 // The checks for each set of spacings that has been tried, or none if the tables don't cover it.
@@ -58,7 +58,9 @@ pub fn find_plan(truck: Truck, rig: Rig, limits: Limits, permit: [Allowance]) ->
     // Nothing works with fewer pieces off.
     invariant every other: Steps {
       every after: Truck {
-        if steps_give(after, truck, rig, other) and is_legal(after, limits, permit) {
+        if steps_give(after, truck, rig, other)
+            and is_legal(after, limits, permit)
+            and leaves_kingpin_legal(rig, other.trailer) {
           other.pieces_off >= count
         }
       }
@@ -95,6 +97,7 @@ fn find_slides(
       and can_do(rig, steps)
       and slides_give(predicted, unloaded, rig.tractor, steps)
       and is_legal(predicted, limits, permit)
+      and leaves_kingpin_legal(rig, steps.trailer)
       and carries_trailer(predicted, rig.tractor)
       and weighs_the_same(predicted, unloaded)
   }
@@ -117,6 +120,7 @@ fn find_slides(
       }
     }
 
+    if not rig.kingpin_allows(trailer) { continue }
     slid = rig.tractor.slide_trailer(unloaded, trailer) else continue
     so_far = Steps { pieces_off, trailer, fifth_wheel: none }
     best = finish(

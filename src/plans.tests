@@ -1,6 +1,6 @@
 import ./limits { Row }
 import ./rigs { Tractor }
-import ./samples { allow, back, federal, forward, holes, piece, row, semi, usual_rig }
+import ./samples { allow, back, federal, forward, holes, piece, row, semi, taped, usual_rig }
 
 fn steps(pieces_off: Size, trailer: Slide?, fifth_wheel: Slide?) -> Steps {
   Steps { pieces_off, trailer, fifth_wheel }
@@ -91,6 +91,34 @@ test "a plan may use the room that a permit gives" {
   expect plan(truck, usual_rig()) is none
   permit = [allow(:gross, 81_400), allow(:bridge, 81_400)]
   expect plan(truck, usual_rig(), permit: permit) == steps(0, none, forward(4))
+}
+
+test "a plan slides the trailer's axles back as far as the kingpin limit, and no further" {
+  rig = usual_rig([piece(1500, 540)])
+  expect plan(needs_both_slides(), taped(462, 480, rig)) == steps(0, back(18), forward(6))
+  expect plan(needs_both_slides(), taped(463, 480, rig)) == steps(1, none, none)
+  expect plan(needs_both_slides(), taped(463, 480)) is none
+}
+
+test "a fifth wheel's slide neither uses nor makes room under the kingpin limit" {
+  heavy_steer = semi([20_500, 12_000, 12_000, 15_000, 15_000])
+  expect plan(heavy_steer, taped(480, 480)) == steps(0, none, back(6))
+
+  light = semi([12_000, 15_000, 15_000, 16_000, 16_000])
+  expect plan(light, taped(481, 480, Rig { ..usual_rig([piece(1500, 540)]), slider: none })) is none
+}
+
+test "a plan for an overlength truck cures the excess that its own slide would cause" {
+  truck = semi([12_000, 15_000, 15_000, 17_000, 17_000])
+  expect plan(truck, taped(481, 480)) is none
+  expect plan(truck, taped(481, 480, usual_rig([piece(1500, 540)]))) == steps(1, forward(6), none)
+}
+
+test "a plan leaves an inch of the kingpin distance" {
+  heavy_drives = semi([12_000, 17_100, 17_100, 15_000, 15_000])
+  rig = Rig { ..usual_rig(), fifth_wheel: none }
+  expect plan(heavy_drives, taped(7, 480, rig)) == steps(0, forward(6), none)
+  expect plan(heavy_drives, taped(6, 480, rig)) is none
 }
 
 test "the most holes don't slow a search that has a short plan" {

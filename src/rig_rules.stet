@@ -4,7 +4,7 @@
 
 import ./lever { Lever, Slide }
 import ./lever_rules { is_hitch_slid, is_prediction, is_unloaded }
-import ./rigs { Piece, Rig, Tractor }
+import ./rigs { Kingpin, Piece, Rig, Tractor }
 import ./truck { Run, Truck }
 
 // Whether the truck has this tractor and a trailer, and the fifth wheel's load isn't below zero.
@@ -17,6 +17,15 @@ pub spec fn carries_trailer(truck: Truck, tractor: Tractor) -> Bool {
 pub spec fn inches_too_long(rig: Rig) -> Int {
   some(kingpin) = rig.kingpin else return 0
   if kingpin.distance > kingpin.limit { kingpin.distance - kingpin.limit } else { 0 }
+}
+
+// Whether any kingpin distance is from an inch to its limit, after this slide of the trailer's
+// axles.
+pub spec fn leaves_kingpin_legal(rig: Rig, slide: Slide?) -> Bool {
+  some(Kingpin { distance, limit }) = rig.kingpin else return true
+  some(taken) = slide else return distance <= limit
+  after = if taken.direction == :back { distance + taken.inches } else { distance - taken.inches }
+  1 <= after <= limit
 }
 
 // The drive axles, and then the trailer's.

@@ -1,9 +1,10 @@
 // A tractor with one trailer, and what each step of a plan does to its weights and spacings.
 
 import ./bodies { Slider }
-import ./lever { Lever, Slide }
+import ./lever { Lever, Slide, rearward }
 import ./rig_rules {
-  carries_trailer, inches_too_long, is_fifth_wheel_slid, is_taken_off, is_trailer_slid, weight_of,
+  carries_trailer, inches_too_long, is_fifth_wheel_slid, is_taken_off, is_trailer_slid,
+  leaves_kingpin_legal, weight_of,
 }
 import ./rules { weighs_the_same }
 import ./truck { Inches, Pounds, Run, Truck }
@@ -38,6 +39,16 @@ pub fn Rig.overlength(self) -> Inches? {
 
   kingpin = try @kingpin
   Inches.of(kingpin.distance - kingpin.limit)
+}
+
+// Returns whether the kingpin distance is within its limit, and at least an inch, after this slide
+// of the trailer's axles. No other step changes it, since the kingpin goes with the trailer.
+pub fn Rig.kingpin_allows(self, slide: Slide?) -> Bool {
+  claim result == leaves_kingpin_legal(self, slide)
+
+  some(kingpin) = @kingpin else return true
+  inches = slide.map(taken => rearward(taken.direction, taken.inches)) else 0
+  1 <= kingpin.distance + inches <= kingpin.limit
 }
 
 // Returns whether the truck has this tractor's steer and drive axles, and a trailer behind them.

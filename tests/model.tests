@@ -11,7 +11,7 @@ import ../src/permits { Allowance, Scope }
 import ../src/plans { Plan, Steps }
 import ../src/remedies { Remedy }
 import ../src/rigs { Rig, Tractor }
-import ../src/samples { allow, holes, piece, row, run, shift, slide }
+import ../src/samples { allow, holes, piece, row, run, shift, slide, taped }
 import ../src/truck { Inches, Pounds, Run, Truck }
 
 data Case { truck: Truck, limits: Limits, permit: List<Allowance> }
@@ -469,9 +469,17 @@ fn slide_to(stop: Int) -> Slide? {
   Slide { direction: if stop < 0 { :forward } else { :back }, inches: stop.abs() }
 }
 
+// Tapes from the kingpin, which has moved with the fifth wheel, to the last axle as it is in
+// `after`.
+fn passes_tape(truck: Truck, rig: Rig, after: Truck, wheel_stop: Int) -> Bool {
+  some(kingpin) = rig.kingpin else return true
+  pin_position = truck.spacings.sum() - kingpin.distance + wheel_stop
+  0 < after.spacings.sum() - pin_position <= kingpin.limit
+}
+
 // Sorts all that the rig can do, and returns the first that works.
 fn expected_plan(case: Case, rig: Rig) -> Plan? {
-  if is_legal(case, case.truck) { return none }
+  if is_legal(case, case.truck) and passes_tape(case.truck, rig, case.truck, 0) { return none }
   var all = List<(Int, Int, Int)>()
   for count in 0..=rig.pieces.size {
     for trailer in stops(rig.slider) {
@@ -487,6 +495,7 @@ fn expected_plan(case: Case, rig: Rig) -> Plan? {
   for (count, trailer, wheel) in all {
     chosen = Steps { pieces_off: count, trailer: slide_to(trailer), fifth_wheel: slide_to(wheel) }
     plan = expected_plan_for(case.truck, rig, chosen) else continue
+    if not passes_tape(case.truck, rig, plan.predicted, wheel) { continue }
     if is_legal(case, plan.predicted) { return plan }
   }
 
@@ -513,4 +522,29 @@ test "a rig gets the first plan that the model passes" {
 
   // The cases have to reach every mix of steps and directions.
   expect hopeless > 100 and shapes.size == 17
+}
+
+test "a rig with a kingpin distance gets the model's overlength and plan" {
+  set_time_limit(120s)
+  var rng = random.new(6), shortened = 0, changed = 0, lost = 0
+  for _ in 0..2000 {
+    case = draw_case(edit rng)
+    if case.truck.weights.size < 3 { continue }
+    excesses = expected_excesses(case) else continue
+
+    untaped = draw_rig(edit rng, case.truck)
+    distance = draw(edit rng, 1, 10)
+    limit = draw(edit rng, 1, 10)
+    rig = taped(distance, limit, untaped)
+    verdict = judge_with_rig(case.truck, case.limits, case.permit, rig)
+    expect verdict.excesses == excesses and verdict.plan == expected_plan(case, rig)
+    expect (verdict.overlength else 0) == max(distance - limit, 0)
+
+    if excesses.is_empty() and verdict.plan is not none { shortened += 1 }
+    before = judge_with_rig(case.truck, case.limits, case.permit, untaped).plan else continue
+    if verdict.plan is none { lost += 1 } else if verdict.plan != before { changed += 1 }
+  }
+
+  // The limit has to call for some plans, change some and rule some out.
+  expect shortened > 20 and changed > 20 and lost > 20
 }
