@@ -1,5 +1,5 @@
 // A small weigh station, which judges one truck by the federal limits. It numbers axles from 1.
-// It exits with 0 for a legal truck, 1 for an overweight one, and 2 if it can't give a verdict.
+// It exits with 0 for a legal truck, 1 for one that's overweight or overlength, and 2 if it can't give a verdict.
 #include <errno.h>
 #include <inttypes.h>
 #include <stdio.h>
@@ -8,14 +8,15 @@
 #include "axles.h"
 #include "federal.h"
 
-enum { LEGAL, OVERWEIGHT, NO_VERDICT };
+enum { LEGAL, ILLEGAL, NO_VERDICT };
 
 static const char usage[] =
   "usage: station POUNDS [INCHES POUNDS]... [LIMIT[:COUNT|:FIRST-LAST]=POUNDS]...\n"
   "Give each axle's weight, with the spacings between them, and then the lines of any permit.\n"
   "A LIMIT is steer, axle, group, bridge or gross.\n"
   "For a semi's plan, add tractor=AXLES/POUNDS to those lines, with any of slider=INCHES/FORWARD/BACK,\n"
-  "fifth=INCHES/FORWARD/BACK and a piece=POUNDS/INCHES for each piece that can come off.\n";
+  "fifth=INCHES/FORWARD/BACK and a piece=POUNDS/INCHES for each piece that can come off.\n"
+  "With the tractor, kingpin=INCHES/LIMIT checks the distance from the kingpin to the trailer's axles.\n";
 
 static const char *const kind_names[] = {
   [axles_LimitKind_steer_axle] = "steer", [axles_LimitKind_axle] = "axle",
@@ -170,12 +171,23 @@ static const char *add_piece(const char *text, axles_PieceList *pieces) {
   return NULL;
 }
 
+static const char *add_kingpin(const char *text, axles_KingpinOrNone *kingpin) {
+  if (kingpin->is_some) return "The kingpin distance has already been given.";
+  if (!read_within(&text, 1, INT32_MAX, &kingpin->value.distance) || !read_word(&text, "/") ||
+      !read_within(&text, 1, INT32_MAX, &kingpin->value.limit) || *text != '\0') {
+    return "Give INCHES/LIMIT in digits alone, each from 1 to 2147483647 inches.";
+  }
+  kingpin->is_some = true;
+  return NULL;
+}
+
 // Returns false if this isn't a rig line. Otherwise it sets *fault as the `add_` functions do.
 static bool take_rig_line(const char *text, const axles_Truck *truck, axles_Rig *rig, const char **fault) {
   if (read_word(&text, "tractor=")) *fault = add_tractor(text, truck, &rig->tractor);
   else if (read_word(&text, "slider=")) *fault = add_slider(text, &rig->slider);
   else if (read_word(&text, "fifth=")) *fault = add_slider(text, &rig->fifth_wheel);
   else if (read_word(&text, "piece=")) *fault = add_piece(text, &rig->pieces);
+  else if (read_word(&text, "kingpin=")) *fault = add_kingpin(text, &rig->kingpin);
   else return false;
   return true;
 }
@@ -260,8 +272,10 @@ static void print_plan(const axles_Plan *plan, axles_Tractor tractor) {
   print_predicted(&plan->predicted);
 }
 
-static void print_findings(int64_t total_weight, axles_GroupList groups, axles_ExcessList excesses) {
-  printf("%s: %" PRId64 " lb in all\n", excesses.size ? "Overweight" : "Legal", total_weight);
+static void print_findings(int64_t total_weight, axles_GroupList groups, axles_ExcessList excesses,
+                           bool is_overlength) {
+  const char *finding = excesses.size ? "Overweight" : is_overlength ? "Overlength" : "Legal";
+  printf("%s: %" PRId64 " lb in all\n", finding, total_weight);
   for (size_t i = 0; i < groups.size; i++) {
     printf("Group: ");
     print_run(stdout, groups.data[i].axles);
@@ -271,15 +285,23 @@ static void print_findings(int64_t total_weight, axles_GroupList groups, axles_E
 }
 
 static void print_verdict(const axles_Verdict *verdict) {
-  print_findings(verdict->total_weight, verdict->groups, verdict->excesses);
+  print_findings(verdict->total_weight, verdict->groups, verdict->excesses, false);
   for (size_t i = 0; i < verdict->remedies.size; i++) print_remedy(&verdict->remedies.data[i]);
   if (verdict->excesses.size && !verdict->remedies.size) printf("No slide or load shift was found.\n");
 }
 
-static void print_rig_verdict(const axles_RigVerdict *verdict, axles_Tractor tractor) {
-  print_findings(verdict->total_weight, verdict->groups, verdict->excesses);
-  if (verdict->plan.is_some) print_plan(&verdict->plan.value, tractor);
-  else if (verdict->excesses.size) printf("No plan was found.\n");
+static bool is_legal(const axles_RigVerdict *verdict) {
+  return verdict->excesses.size == 0 && !verdict->overlength.is_some;
+}
+
+static void print_rig_verdict(const axles_RigVerdict *verdict, const axles_Rig *rig) {
+  print_findings(verdict->total_weight, verdict->groups, verdict->excesses, verdict->overlength.is_some);
+  if (verdict->overlength.is_some) {
+    printf("Kingpin: %" PRId64 " in, %" PRId64 " in over the limit of %" PRId64 " in\n",
+           rig->kingpin.value.distance, verdict->overlength.value, rig->kingpin.value.limit);
+  }
+  if (verdict->plan.is_some) print_plan(&verdict->plan.value, rig->tractor);
+  else if (!is_legal(verdict)) printf("No plan was found.\n");
 }
 
 static void print_problem(const axles_Problem *problem) {
@@ -305,7 +327,7 @@ static int judge(const axles_Truck *truck, axles_AllowanceSlice permit) {
     print_problem(&answer.failed);
   } else {
     print_verdict(&answer.ok);
-    outcome = answer.ok.excesses.size ? OVERWEIGHT : LEGAL;
+    outcome = answer.ok.excesses.size ? ILLEGAL : LEGAL;
   }
 
   axles_free_heap(&heap);  // This frees the verdict too.
@@ -323,8 +345,8 @@ static int judge_with_rig(const axles_Truck *truck, axles_AllowanceSlice permit,
   } else if (answer.kind == axles_RigVerdictOrProblem_failed) {
     print_problem(&answer.failed);  // It's not the tractor's, which has been checked.
   } else {
-    print_rig_verdict(&answer.ok, rig->tractor);
-    outcome = answer.ok.excesses.size ? OVERWEIGHT : LEGAL;
+    print_rig_verdict(&answer.ok, rig);
+    outcome = is_legal(&answer.ok) ? LEGAL : ILLEGAL;
   }
 
   axles_free_heap(&heap);

@@ -54,6 +54,7 @@ Give each axle's weight, with the spacings between them, and then the lines of a
 A LIMIT is steer, axle, group, bridge or gross.
 For a semi's plan, add tractor=AXLES/POUNDS to those lines, with any of slider=INCHES/FORWARD/BACK,
 fifth=INCHES/FORWARD/BACK and a piece=POUNDS/INCHES for each piece that can come off.
+With the tractor, kingpin=INCHES/LIMIT checks the distance from the kingpin to the trailer's axles.
 exit 2
 $ station 12000 tandem=40000
 usage: station POUNDS [INCHES POUNDS]... [LIMIT[:COUNT|:FIRST-LAST]=POUNDS]...
@@ -61,6 +62,7 @@ Give each axle's weight, with the spacings between them, and then the lines of a
 A LIMIT is steer, axle, group, bridge or gross.
 For a semi's plan, add tractor=AXLES/POUNDS to those lines, with any of slider=INCHES/FORWARD/BACK,
 fifth=INCHES/FORWARD/BACK and a piece=POUNDS/INCHES for each piece that can come off.
+With the tractor, kingpin=INCHES/LIMIT checks the distance from the kingpin to the trailer's axles.
 exit 2
 $ station 12000 200 17600 52 17600 400 15000 48 15000
 Overweight: 77200 lb in all
@@ -189,6 +191,7 @@ Give each axle's weight, with the spacings between them, and then the lines of a
 A LIMIT is steer, axle, group, bridge or gross.
 For a semi's plan, add tractor=AXLES/POUNDS to those lines, with any of slider=INCHES/FORWARD/BACK,
 fifth=INCHES/FORWARD/BACK and a piece=POUNDS/INCHES for each piece that can come off.
+With the tractor, kingpin=INCHES/LIMIT checks the distance from the kingpin to the trailer's axles.
 exit 2
 $ station 12000 200 15000 52 15000 400 18000 48.5 17000
 usage: station POUNDS [INCHES POUNDS]... [LIMIT[:COUNT|:FIRST-LAST]=POUNDS]...
@@ -196,6 +199,7 @@ Give each axle's weight, with the spacings between them, and then the lines of a
 A LIMIT is steer, axle, group, bridge or gross.
 For a semi's plan, add tractor=AXLES/POUNDS to those lines, with any of slider=INCHES/FORWARD/BACK,
 fifth=INCHES/FORWARD/BACK and a piece=POUNDS/INCHES for each piece that can come off.
+With the tractor, kingpin=INCHES/LIMIT checks the distance from the kingpin to the trailer's axles.
 exit 2
 $ station 12000 200 15000 52 15000 400 18000 48 17000 group:4-5=36,000
 No verdict: the permit line "group:4-5=36,000" is refused.
@@ -207,6 +211,7 @@ Give each axle's weight, with the spacings between them, and then the lines of a
 A LIMIT is steer, axle, group, bridge or gross.
 For a semi's plan, add tractor=AXLES/POUNDS to those lines, with any of slider=INCHES/FORWARD/BACK,
 fifth=INCHES/FORWARD/BACK and a piece=POUNDS/INCHES for each piece that can come off.
+With the tractor, kingpin=INCHES/LIMIT checks the distance from the kingpin to the trailer's axles.
 exit 2
 $ station 12000 200 21000 52 21000
 Overweight: 54000 lb in all
@@ -295,6 +300,7 @@ Give each axle's weight, with the spacings between them, and then the lines of a
 A LIMIT is steer, axle, group, bridge or gross.
 For a semi's plan, add tractor=AXLES/POUNDS to those lines, with any of slider=INCHES/FORWARD/BACK,
 fifth=INCHES/FORWARD/BACK and a piece=POUNDS/INCHES for each piece that can come off.
+With the tractor, kingpin=INCHES/LIMIT checks the distance from the kingpin to the trailer's axles.
 exit 2
 $ station 12000 200 15000 group=0 axle:2=22000
 No verdict: the permit line "group=0" is refused.
@@ -516,4 +522,119 @@ Group: axles 2-3 at 30000 lb
 Group: axles 4-5 at 35000 lb
 Excess: axles 4-5 at 35000 lb, 1000 lb over the group limit of 34000 lb
 No plan was found.
+exit 1
+$ station 12000 200 15000 52 15000 400 16000 48 16000 tractor=3/19000 kingpin=480/480
+Legal: 74000 lb in all
+Group: axle 1 at 12000 lb
+Group: axles 2-3 at 30000 lb
+Group: axles 4-5 at 32000 lb
+exit 0
+$ station 12000 200 15000 52 15000 400 16000 48 16000 kingpin=481/480 tractor=3/19000
+Overlength: 74000 lb in all
+Group: axle 1 at 12000 lb
+Group: axles 2-3 at 30000 lb
+Group: axles 4-5 at 32000 lb
+Kingpin: 481 in, 1 in over the limit of 480 in
+No plan was found.
+exit 1
+$ station 12000 200 15000 52 15000 400 18000 48 17000 tractor=3/19000 kingpin=492/480
+Overweight: 77000 lb in all
+Group: axle 1 at 12000 lb
+Group: axles 2-3 at 30000 lb
+Group: axles 4-5 at 35000 lb
+Excess: axles 4-5 at 35000 lb, 1000 lb over the group limit of 34000 lb
+Kingpin: 492 in, 12 in over the limit of 480 in
+No plan was found.
+exit 1
+$ station 12000 200 15000 52 15000 400 18000 48 17000 tractor=3/19000 kingpin=492/480 group:4-5=36000 gross=90000 bridge=90000
+Overlength: 77000 lb in all
+Group: axle 1 at 12000 lb
+Group: axles 2-3 at 30000 lb
+Group: axles 4-5 at 35000 lb
+Kingpin: 492 in, 12 in over the limit of 480 in
+No plan was found.
+exit 1
+$ station 12000 200 15000 52 15000 400 16000 48 16000 tractor=3/19000 kingpin=2147483647/1
+Overlength: 74000 lb in all
+Group: axle 1 at 12000 lb
+Group: axles 2-3 at 30000 lb
+Group: axles 4-5 at 32000 lb
+Kingpin: 2147483647 in, 2147483646 in over the limit of 1 in
+No plan was found.
+exit 1
+$ station 12000 200 15000 52 15000 400 16000 48 16000 tractor=3/19000 kingpin=1/2147483647
+Legal: 74000 lb in all
+Group: axle 1 at 12000 lb
+Group: axles 2-3 at 30000 lb
+Group: axles 4-5 at 32000 lb
+exit 0
+$ station 12000 200 15000 52 15000 400 16000 48 16000 tractor=3/19000 kingpin=492
+No verdict: the rig line "kingpin=492" is refused.
+Give INCHES/LIMIT in digits alone, each from 1 to 2147483647 inches.
+exit 2
+$ station 12000 200 15000 52 15000 400 16000 48 16000 tractor=3/19000 kingpin=492/480/6
+No verdict: the rig line "kingpin=492/480/6" is refused.
+Give INCHES/LIMIT in digits alone, each from 1 to 2147483647 inches.
+exit 2
+$ station 12000 200 15000 52 15000 400 16000 48 16000 tractor=3/19000 kingpin=0/480
+No verdict: the rig line "kingpin=0/480" is refused.
+Give INCHES/LIMIT in digits alone, each from 1 to 2147483647 inches.
+exit 2
+$ station 12000 200 15000 52 15000 400 16000 48 16000 tractor=3/19000 kingpin=492/0
+No verdict: the rig line "kingpin=492/0" is refused.
+Give INCHES/LIMIT in digits alone, each from 1 to 2147483647 inches.
+exit 2
+$ station 12000 200 15000 52 15000 400 16000 48 16000 tractor=3/19000 kingpin=492/2147483648
+No verdict: the rig line "kingpin=492/2147483648" is refused.
+Give INCHES/LIMIT in digits alone, each from 1 to 2147483647 inches.
+exit 2
+$ station 12000 200 15000 52 15000 400 16000 48 16000 tractor=3/19000 kingpin=41.5/40
+No verdict: the rig line "kingpin=41.5/40" is refused.
+Give INCHES/LIMIT in digits alone, each from 1 to 2147483647 inches.
+exit 2
+$ station 12000 200 15000 52 15000 400 16000 48 16000 tractor=3/19000 kingpin=474/480 kingpin=474/492
+No verdict: the rig line "kingpin=474/492" is refused.
+The kingpin distance has already been given.
+exit 2
+$ station 12000 200 15000 52 15000 400 16000 48 16000 kingpin=474/480
+No verdict: the rig line "kingpin=474/480" is refused.
+A plan also needs the tractor, as in tractor=3/19000.
+exit 2
+$ station 12000 200 15000 52 15000 400 16000 48 16000 tractor=3/19000 slider=6/8/8 fifth=2/6/6 kingpin=492/480
+Overlength: 74000 lb in all
+Group: axle 1 at 12000 lb
+Group: axles 2-3 at 30000 lb
+Group: axles 4-5 at 32000 lb
+Kingpin: 492 in, 12 in over the limit of 480 in
+Plan: slide axles 4-5 forward 12 in
+  predicted: 12000 200 14562 52 14561 388 16438 48 16439
+exit 1
+$ station 12000 200 15000 52 15000 400 18000 48 17000 tractor=3/19000 slider=6/8/8 fifth=2/6/6 piece=1500/540 piece=1500/540 piece=1500/492 kingpin=462/480
+Overweight: 77000 lb in all
+Group: axle 1 at 12000 lb
+Group: axles 2-3 at 30000 lb
+Group: axles 4-5 at 35000 lb
+Excess: axles 4-5 at 35000 lb, 1000 lb over the group limit of 34000 lb
+Plan: slide axles 4-5 back 18 in
+  predicted: 12000 200 15673 52 15673 418 17327 48 16327
+exit 1
+$ station 12000 200 15000 52 15000 400 18000 48 17000 tractor=3/19000 slider=6/8/8 fifth=2/6/6 piece=1500/540 piece=1500/540 piece=1500/492 kingpin=463/480
+Overweight: 77000 lb in all
+Group: axle 1 at 12000 lb
+Group: axles 2-3 at 30000 lb
+Group: axles 4-5 at 35000 lb
+Excess: axles 4-5 at 35000 lb, 1000 lb over the group limit of 34000 lb
+Plan: take off 1 piece, 1500 lb
+  predicted: 12000 200 15150 52 15150 400 17100 48 16100
+exit 1
+$ station 12000 200 15000 52 15000 400 18000 48 17000 tractor=3/19000 slider=6/8/8 fifth=2/6/6 piece=1500/540 piece=1500/540 piece=1500/492 kingpin=492/480
+Overweight: 77000 lb in all
+Group: axle 1 at 12000 lb
+Group: axles 2-3 at 30000 lb
+Group: axles 4-5 at 35000 lb
+Excess: axles 4-5 at 35000 lb, 1000 lb over the group limit of 34000 lb
+Kingpin: 492 in, 12 in over the limit of 480 in
+Plan: take off 2 pieces, 3000 lb
+Plan: slide axles 4-5 forward 12 in
+  predicted: 12000 200 14870 52 14870 388 16630 48 15630
 exit 1

@@ -145,6 +145,10 @@ for numbers in "" 1500 1500/ /540 1500/540/1 1500/5.5 0/540 1500/-1 2147483648/5
   run $semi $tractor piece=$numbers
   expect_refusal_of piece=$numbers
 done
+for numbers in "" 492/ /480 492/480x -492/480 492/+480 2147483648/480 4294967776/480 99999999999999999999/480; do
+  run $semi $tractor kingpin=$numbers
+  expect_refusal_of kingpin=$numbers
+done
 for lines in "slider=1/0/0 fifth=1/0/0 piece=1/0" "slider=2147483647/65535/65535 fifth=2147483647/65535/65535" \
   "$(yes piece=2147483647/2147483647 | head -n 3)"; do
   run $semi $tractor $lines
@@ -177,6 +181,12 @@ rig="$tractor slider=6/8/8 fifth=2/6/6"
 expect_remedies "$semi" "$rig piece=1500/540 gross=81000" 1
 expect_remedies "$semi" "$rig gross=82000 group:4-5=35000" 1
 expect_remedies "$semi" "tractor=3/43000 piece=3000/0 gross=79000 group:4-5=36000" 1
+
+# It's also within the kingpin limit when it's taped again, after a slide of 12 inches forward.
+run $semi $rig piece=3000/540 piece=3000/540 kingpin=492/480
+grep -qx "Plan: slide axles 4-5 forward 12 in" "$scratch/out.txt" || fail "an overlength truck isn't shortened"
+run $(sed -n 's/^  predicted: //p' "$scratch/out.txt") $rig kingpin=480/480
+[ $status = 0 ] || fail "a shortened truck exits with $status"
 
 # Thirty pieces and 15 holes each way have to take under a second. None of these is enough, so the search
 # runs to its end, and the holes' spacings give as many different gaps as they can.
