@@ -168,6 +168,21 @@ pub fn no_piece_comes_off_needlessly(
   verdict.plan is some(plan) and plan.steps.pieces_off <= steps.pieces_off
 }
 
+// No permit gets a truck past a kingpin limit. A driver who's told how many inches it's over, and
+// shortens the distance by that many, is exactly at the limit.
+pub fn kingpin_limit_holds_under_any_permit(
+  truck: Truck,
+  limits: Limits,
+  permit: [Allowance],
+  rig: Rig,
+) -> Bool {
+  claim result
+
+  verdict = judge_with_rig(truck, limits, permit, rig) catch _ { return true }
+  some(Kingpin { distance, limit }) = rig.kingpin else return verdict.overlength is none
+  if verdict.overlength is some(inches) { distance - inches == limit } else { distance <= limit }
+}
+
 // A truck that's legal without a permit is legal with any.
 pub fn permit_never_hurts(truck: Truck, limits: Limits, permit: [Allowance]) -> Bool {
   claim result
