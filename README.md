@@ -1,8 +1,8 @@
 # axles
 A C library for weigh stations. It checks every run of a truck's consecutive axles against the local
 limits and any permit, and states each excess. Then it suggests an axle slide or a load shift that
-would make the truck legal, or for a semi, a plan of what to unload and slide. Weights are whole pounds,
-and distances are whole inches.
+would make the truck legal, or for a semi, a plan of what to unload and slide. It can check a semi's
+kingpin distance too. Weights are whole pounds, and distances are whole inches.
 
 ## Try it
 hosts/c/station.c is a small caller. It takes each axle's weight, with the spacings between them.
@@ -42,6 +42,20 @@ Plan: slide axles 4-5 back 6 in
 Plan: slide the fifth wheel forward 8 in
   predicted: 12982 200 16884 52 16884 398 16875 48 16875
 ```
+
+With the tractor, `kingpin=INCHES/LIMIT` gives the taped distance from the kingpin to the trailer's axles, and the
+local limit. A truck past that limit is overlength whatever its permit, and the station exits 1.
+
+    out/station 12000 200 15000 52 15000 400 16000 48 16000 tractor=3/19000 slider=6/8/8 kingpin=492/480
+
+Its first line begins `Overlength`, or `Overweight` if it also has an excess. After the groups and any excesses, it prints:
+```text
+Kingpin: 492 in, 12 in over the limit of 480 in
+Plan: slide axles 4-5 forward 12 in
+  predicted: 12000 200 14562 52 14561 388 16438 48 16439
+```
+Every plan ends within the limit. Sliding the trailer's axles changes the distance by as many inches, so give the
+new one when you submit the truck again. Here that's `kingpin=480/480`.
 
 ## Call it
 out/axles.h describes each type. The library numbers axles from 0, and keeps no state.
@@ -88,6 +102,8 @@ refuses all later calls, even after `axles_free_heap`.
 - **A plan** comes from `axles_try_judge_with_rig`, which takes an `axles_Rig` and guesses nothing. It returns
   the groups, the excesses and at most one plan, whose steps are to take off pieces, slide the trailer's
   axles and slide the fifth wheel. It uses the same lever model, so reweigh the truck after a plan too.
+- **A kingpin distance** and its limit go in the rig's `kingpin`, which may be left out. The verdict's `overlength`
+  then has any inches over. That's not among the excesses, so the truck is legal only if it has neither.
 
 A search for remedies that finds nothing can take about 5 ms for five axles, 60 ms for 30, a second for 100,
 and six seconds for 200. A search for a plan that finds nothing tries each count of pieces with each pair of
@@ -109,6 +125,10 @@ proved.stet, and src/rules.stet and the src/*_rules.stet files define their term
 - A verdict is refused exactly when table rows conflict, a run has no limit, a body isn't on the truck,
   or a tractor has fewer than two axles, leaves the trailer none or weighs more than its axles do. The
   row, run, body or tractor that's named really has that fault.
+
+**Kingpin distance**
+- `judge_with_rig` reports overlength exactly when the rig gives a distance that's greater than its limit, with the
+  exact inches over, whatever the permit. The rules above for excesses, groups and refusals hold with it or without.
 
 **Remedies**
 - A remedy's predicted truck is what the lever model gives for the slide or shift beside it, to the pound
@@ -132,9 +152,12 @@ proved.stet, and src/rules.stet and the src/*_rules.stet files define their term
   step leaves an axle under a pound, a spacing under an inch or the fifth wheel's load below zero.
 - That truck is lighter by exactly the pieces taken off, and has no excess when it's submitted again with the
   same limits, permit and rig. The search checks each candidate on every call, and drops those that fail.
+- If a kingpin distance was given, the plan's slide of the trailer's axles leaves it between an inch and its limit,
+  so the truck isn't overlength when it's submitted with the new distance. That's also checked for each candidate.
 - A plan takes off only the first of the pieces that were given, and each slide ends at one of its holes.
-- An overweight truck gets a plan whenever any steps within its rig would work, and it's the best of them in
-  the order that NOTES.md gives. So no piece comes off if fewer would do. A legal truck gets no plan.
+- An overweight or overlength truck gets a plan whenever any steps within its rig would make it neither, and it's
+  the best of them in the order that NOTES.md gives. So no piece comes off if fewer would do. A legal truck gets
+  no plan.
 
 ## Where the proofs stop
 - They take the caller's tables, permit, bodies and rig as given.
@@ -149,7 +172,8 @@ proved.stet, and src/rules.stet and the src/*_rules.stet files define their term
   and run, on one axle and on four, and checks that it's refused or raises just the limits that it names.
   It also resubmits some remedies with their permits. test/hosts.sh checks that a number is read whole,
   and that all 45 excesses of a nine-axle truck are printed. For plans, those two scripts check what's printed,
-  which rig lines are refused, and that 30 pieces with 15 holes each way take under a second.
+  which rig lines are refused, and that 30 pieces with 15 holes each way take under a second. They also check
+  that an overlength truck isn't printed as legal, and exits 1.
 - The federal tables. hosts/c/test_federal.c compares them with a second statement of the law, at each
   inch of span up to 200 feet for two to nine axles, and for each kind of limit by itself. Both were
   written from memory, and neither has been checked against the published text.
