@@ -111,11 +111,10 @@ holes. On five axles with 30 pieces, that takes about 20 ms for 15 holes each wa
 second for 200. With tens of thousands of holes on both, it can take minutes.
 
 ## What's proved
-These hold for every call that returns. The excesses are those of all three calls, the remedies those of
-`judge` and `judge_with_bodies`, and the plans those of `judge_with_rig`. The claims are in axles.stet and
-proved.stet, and src/rules.stet and the src/*_rules.stet files define their terms.
+These hold for every call that returns. The claims are in axles.stet and proved.stet, and src/rules.stet and
+the src/*_rules.stet files define their terms.
 
-**Excesses**
+**Excesses,** from all three calls
 - Every overweight run is listed exactly once, in order of first axle and then of last. Each excess is
   real, and has the run's exact weight, its lowest limit and the pounds over that. Ties between limits
   are settled as NOTES.md says.
@@ -124,13 +123,14 @@ proved.stet, and src/rules.stet and the src/*_rules.stet files define their term
   that's legal without a permit is legal with any.
 - A verdict is refused exactly when table rows conflict, a run has no limit, a body isn't on the truck,
   or a tractor has fewer than two axles, leaves the trailer none or weighs more than its axles do. The
-  row, run, body or tractor that's named really has that fault.
+  row, run, body or tractor that's named really has that fault. The gross limit doesn't count as a run's limit.
 
-**Kingpin distance**
-- `judge_with_rig` reports overlength exactly when the rig gives a distance that's greater than its limit, with the
-  exact inches over, whatever the permit. The rules above for excesses, groups and refusals hold with it or without.
+**Kingpin distance,** from `judge_with_rig`
+- A verdict says that the truck is overlength exactly when the distance given is greater than its limit, whatever
+  the permit, and the inches over are exact. A truck that's refused a verdict doesn't have its distance checked.
+- Giving a distance doesn't change the excesses or the groups, or whether a verdict is refused.
 
-**Remedies**
+**Remedies,** from `judge` and `judge_with_bodies`
 - A remedy's predicted truck is what the lever model gives for the slide or shift beside it, to the pound
   and the inch. Axles outside its two supports keep their weights, and only the axles that slide change
   their places. Moving cargo forward, or axles back, never adds weight to the rear support, and the
@@ -147,20 +147,24 @@ proved.stet, and src/rules.stet and the src/*_rules.stet files define their term
   that rests on the steer axle. A shift moves at most 20,000 pounds, and no further than from one
   support to the other.
 
-**Plans**
+**Plans,** from `judge_with_rig`
 - A plan's predicted truck is what its steps give by the rules in NOTES.md, to the pound and the inch. No
   step leaves an axle under a pound, a spacing under an inch or the fifth wheel's load below zero.
 - That truck is lighter by exactly the pieces taken off, and has no excess when it's submitted again with the
   same limits, permit and rig. The search checks each candidate on every call, and drops those that fail.
-- If a kingpin distance was given, the plan's slide of the trailer's axles leaves it between an inch and its limit,
-  so the truck isn't overlength when it's submitted with the new distance. That's also checked for each candidate.
-- A plan takes off only the first of the pieces that were given, and each slide ends at one of its holes.
-- An overweight or overlength truck gets a plan whenever any steps within its rig would make it neither, and it's
-  the best of them in the order that NOTES.md gives. So no piece comes off if fewer would do. A legal truck gets
-  no plan.
+- If a kingpin distance was given, a plan leaves it between an inch and its limit, so the truck isn't overlength
+  when it's submitted with the new distance. That's also checked for each candidate.
+- A plan takes pieces off in the order that they were given, and skips none. Each slide ends at one of the rig's holes.
+- An overweight or overlength truck gets a plan whenever such steps could make it legal, and it's the best one as
+  NOTES.md ranks them. So it takes off as few pieces as that order allows, though a later piece alone might have
+  been enough. A legal truck gets no plan.
 
 ## Where the proofs stop
-- They take the caller's tables, permit, bodies and rig as given.
+- They take the caller's tables, permit, bodies and rig as given. A kingpin distance isn't compared with the
+  spacings, so one in feet is read as inches. A group row that allows `INT32_MAX` counts as a limit, so a run
+  that it covers isn't refused for a missing bridge row.
+- The kingpin limit is the only law on length that's checked, and only when a rig gives it. So a remedy, or a plan
+  made without it, may slide the trailer's axles back until the truck is overlength.
 - Nothing here compares the lever model with a real truck, or shows that a real truck can move what
   `judge` guesses that it can.
 - They don't show that a call returns. Arguments' ranges and arithmetic overflow are checked at run time,
