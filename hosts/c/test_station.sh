@@ -126,6 +126,34 @@ expect_remedies "22000 200 15000" "steer:1-1=21000 gross:5=90000" 1
 expect_remedies "12000 200 16400 48 16400 324 17000 48 17000" "bridge:2-3=40000" 1
 grep -q " 330 " "$scratch/predicted.txt" || fail "a slide doesn't stop at the nearest foot"
 
+expect_legal() {
+  run $1
+  [ $status = 0 ] || fail "$1 exits with $status, though it's legal"
+}
+
+# Expects the lines that match $2, in the verdict on the illegal truck $1, to be just $3.
+expect_lines() {
+  run $1
+  found=$(grep -E "$2" "$scratch/out.txt" || true)
+  [ $status = 1 ] && [ "$found" = "$3" ] || fail "$1 exits with $status, and gets \"$found\" in place of \"$3\""
+}
+
+expect_excess() { expect_lines "$1" ^Excess "Excess: $2"; }
+
+# A permit has to raise both the group limit and the bridge limit of a tridem, however long that is.
+for inches in 48 54; do
+  tridem="12000 200 15000 52 15000 400 20000 $inches 20000 $inches 20000 gross=110000 bridge=110000 group:2=40000"
+  expect_excess "$tridem group:3=54000" "axles 4-6 at 60000 lb, 6000 lb over the permit's group limit of 54000 lb"
+  expect_legal "$tridem group:3=60000"
+done
+expect_excess "$tridem" "axles 4-6 at 60000 lb, 17500 lb over the group limit of 42500 lb"
+
+tridem="10000 200 13000 52 13000 400 14500 54 14500 54 14500"
+expect_excess "$tridem" "axles 4-6 at 43500 lb, 1000 lb over the group limit of 42500 lb"
+expect_excess "$tridem bridge:4-6=44000" "axles 4-6 at 43500 lb, 1000 lb over the group limit of 42500 lb"
+expect_excess "$tridem group:4-6=44000" "axles 4-6 at 43500 lb, 1000 lb over the bridge limit of 42500 lb"
+expect_legal "$tridem bridge:4-6=44000 group:4-6=44000"
+
 semi="12000 200 17000 52 17000 400 18000 48 18000"
 tractor=tractor=3/19000
 
