@@ -137,6 +137,14 @@ static int64_t bridge_law(Layout layout, int first, int last, int64_t span) {
   return are_two_tandems && feet >= 36 && pounds < 68000 ? 68000 : pounds;
 }
 
+static int64_t group_law(Layout layout, int first, int last, int64_t span) {
+  if (last == first) return NO_LIMIT;
+  for (int gap = first; gap < last; gap++) {
+    if (!is_close(layout, gap)) return NO_LIMIT;
+  }
+  return span > 96 ? bridge_law(layout, first, last, span) : span > 40 ? 34000 : 20000;
+}
+
 // Returns what one kind of limit allows on a run.
 static int64_t law(Layout layout, int first, int last, axles_LimitKind kind) {
   int64_t span = 0;
@@ -144,7 +152,7 @@ static int64_t law(Layout layout, int first, int last, axles_LimitKind kind) {
   switch (kind) {
     case axles_LimitKind_steer_axle: return last == 0 ? 20000 : NO_LIMIT;
     case axles_LimitKind_axle: return first == last && first > 0 ? 20000 : NO_LIMIT;
-    case axles_LimitKind_group: return first == last || span > 96 ? NO_LIMIT : span > 40 ? 34000 : 20000;
+    case axles_LimitKind_group: return group_law(layout, first, last, span);
     case axles_LimitKind_bridge: return bridge_law(layout, first, last, span);
     default: return last - first + 1 == layout.axle_count ? 80000 : NO_LIMIT;
   }
@@ -216,9 +224,54 @@ static void test_every_semi(void) {
   }
 }
 
+static int draw(int least, int most) { return least + rand() % (most - least + 1); }
+
+// Whatever else a permit lifts, three or more axles in one group may be heavier than the formula only if
+// a group line allows their weight. This draws such a group among other axles, a pound or more too heavy.
+static void test_only_a_group_line_excuses_a_group(void) {
+  for (int round = 0; round < 3000; round++) {
+    int count = draw(3, 9), size = draw(3, count), first = draw(0, count - size), last = first + size - 1;
+    int64_t weights[9], spacings[8], span = 0, longest = draw(1, 96);
+    for (int axle = 0; axle < count; axle++) weights[axle] = 1;
+    for (int gap = 0; gap < count - 1; gap++) spacings[gap] = draw(1, 400);
+    for (int gap = first; gap < last; gap++) span += spacings[gap] = draw(0, 1) ? longest : draw(1, 96);
+    int64_t weight = formula(size, (span + 6) / 12) + (draw(0, 1) ? 1 : draw(2, 50000));
+    weights[draw(first, last)] += weight - size;
+
+    axles_Allowance permit[KIND_COUNT];
+    for (axles_LimitKind kind = 0; kind < KIND_COUNT; kind++) {
+      permit[kind] = (axles_Allowance){.kind = kind, .scope = {.kind = axles_Scope_every_run}, .pounds = PERMITTED};
+    }
+    int64_t figure = permit[axles_LimitKind_group].pounds = draw(0, 1) ? weight - draw(0, 1) : draw(1, 2 * weight);
+
+    axles_Truck truck = {
+      .weights = {.data = weights, .size = count},
+      .spacings = {.data = spacings, .size = count - 1},
+    };
+    axles_AllowanceSlice lines = {.data = permit, .size = KIND_COUNT};
+    axles_VerdictOrProblem answer = axles_judge_with_bodies(&truck, &limits, lines, (axles_BodySlice){0});
+    if (answer.kind != axles_VerdictOrProblem_ok) {
+      fprintf(stderr, "test_federal.c: the tables give no verdict on %d axles\n", count);
+      exit(1);
+    }
+
+    bool is_cited = false;
+    for (size_t i = 0; i < answer.ok.excesses.size; i++) {
+      axles_Run run = answer.ok.excesses.data[i].axles;
+      if (run.first == first && run.last == last) is_cited = true;
+    }
+    axles_drop_Verdict(&answer.ok);
+    if (is_cited == (weight > figure)) continue;
+    fprintf(stderr, "test_federal.c: %d axles that span %" PRId64 " in and weigh %" PRId64 " lb", size, span, weight);
+    fprintf(stderr, " are %s under a group line of %" PRId64 "\n", is_cited ? "cited" : "passed", figure);
+    exit(1);
+  }
+}
+
 int main(void) {
   limits = federal_limits();
   test_known_figures();
+  test_only_a_group_line_excuses_a_group();
   test_any_length();
   test_every_span();
   test_every_semi();
