@@ -23,6 +23,8 @@
     legal with fewer off.
 12. An overlength truck is never called legal, whatever its permit, and the inches over are exact.
 13. When no kingpin distance is given, the weights and spacings alone decide whether a truck is legal.
+14. With the federal tables, a group of three or more axles that's heavier than the bridge formula allows is
+    legal only if a `group` line allows that weight.
 
 ## Other rules
 - A weight that equals its limit is legal. There's no tolerance for the scales.
@@ -79,6 +81,8 @@
   tandem within 96. Both are group limits, so only a group allowance raises them. The bridge formula
   applies as well, and it counts each axle however close they are. But a pair within 96 inches has no
   bridge limit, and so needs no bridge permit.
+- In those tables, three or more axles that lie in one group and span over 96 inches have a group limit equal
+  to their bridge limit. A permit has to raise both, and with neither raised, the excess is against the group limit.
 - Those tables take a span to the nearest foot, with six inches rounding up, for the bridge formula and
   for the 36 feet that two tandems need. The limits at 40 and 96 inches are exact.
 - Those tables go up to nine axles and 200 feet. A longer run gets the bridge limit for 200 feet, which

@@ -27,6 +27,17 @@ after the colon counts axles, so `group:2` is every pair, and the fourth axle is
 refuses a line that can't apply, such as `axle:4=22000` or `gross:2-5=90000`, and says why. NOTES.md has
 the rules.
 
+A tridem has a group limit and a bridge limit, and each pair in it has the tandem limit. A permit has to raise
+every one that the truck is over, so a whole permit for a tridem looks like this:
+
+    out/station 12000 200 15000 52 15000 400 20000 54 20000 54 20000 \
+      gross=110000 bridge=110000 group:2=40000 group:3=54000
+
+```text
+Excess: axles 4-6 at 60000 lb, 6000 lb over the permit's group limit of 54000 lb
+```
+That's its only excess, and with `group:3=60000` it's legal.
+
 For a semi's plan, describe the rig among those lines. `tractor=AXLES/POUNDS` gives the tractor's axle count
 and its own weight. `slider=INCHES/FORWARD/BACK` gives the inches between the trailer's holes and how many are
 left each way, and `fifth=` does the same for the fifth wheel. Each `piece=POUNDS/INCHES` can come off, in the
@@ -90,7 +101,8 @@ refuses all later calls, even after `axles_free_heap`.
 
 - **Limits** are the caller's: one each for the steer axle, the other axles and the whole truck, a table
   for runs within a group, and a bridge table for any run. The lowest that applies to a run governs it.
-  A row holds until a longer one takes over, so end a group limit with a row that allows `INT32_MAX`.
+  A row holds until a longer one takes over. Where your law leaves a long group to the bridge table, repeat
+  those rows in the group table. A row that allowed any weight would let the group exceed a permit's figure for it.
   hosts/c/federal.c builds an example from the US bridge formula, with spans to the nearest foot. Check
   it against your own law.
 - **A permit** is a list of allowances. Each raises one kind of limit, on one run, on the runs with a given
@@ -161,7 +173,7 @@ the src/*_rules.stet files define their terms.
 
 ## Where the proofs stop
 - They take the caller's tables, permit, bodies and rig as given. A kingpin distance isn't compared with the
-  spacings, so one in feet is read as inches. A group row that allows `INT32_MAX` counts as a limit, so a run
+  spacings, so one in feet is read as inches. Any group row counts as a limit, however high, so a run
   that it covers isn't refused for a missing bridge row.
 - The kingpin limit is the only law on length that's checked, and only when a rig gives it. So a remedy, or a plan
   made without it, may slide the trailer's axles back until the truck is overlength.
@@ -180,7 +192,8 @@ the src/*_rules.stet files define their terms.
   that an overlength truck isn't printed as legal, and exits 1.
 - The federal tables. hosts/c/test_federal.c compares them with a second statement of the law, at each
   inch of span up to 200 feet for two to nine axles, and for each kind of limit by itself. Both were
-  written from memory, and neither has been checked against the published text.
+  written from memory, and neither has been checked against the published text. It also draws groups that are
+  too heavy for the formula, and checks that only a `group` line excuses them.
 
 tests/model.tests also compares verdicts, remedies and plans with a plain model that has its own lever and
 its own guess, in case the code and a claim share a mistake.

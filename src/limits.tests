@@ -33,6 +33,11 @@ test "a row applies from exactly its span" {
   expect limit_on([54, 54], run(0, 2), :bridge) == 42_500
 }
 
+test "a long tridem's group limit equals its bridge limit" {
+  spacings: List<Inches> = [each(49, 54, 96), each(48, 96)]
+  expect limit_on(spacings, run(0, 2), :group) == limit_on(spacings, run(0, 2), :bridge)
+}
+
 test "a pair within a tridem has the tandem limit" {
   expect limit_on([200, 54, 54], run(2, 3), :group) == 34_000
 }

@@ -54,6 +54,11 @@ pub fn taped(distance: Inches, limit: Inches, rig: Rig = usual_rig()) -> Rig {
   Rig { ..rig, kingpin: Kingpin { distance, limit } }
 }
 
+// This is to the nearest 500 pounds, with halves rounded down.
+fn bridge_formula(axle_count: Int, feet: Int) -> Pounds {
+  500 * ((2 * feet * axle_count + axle_count - 2) / (2 * (axle_count - 1)) + 12 * axle_count + 36)
+}
+
 // The US Interstate limits, for up to nine axles. These round a span down to whole feet, where the
 // station's, in hosts/c/federal.c, go by the nearest foot.
 pub fn federal() -> Limits {
@@ -61,16 +66,15 @@ pub fn federal() -> Limits {
   for axle_count in 2..=9 {
     group_table.extend([row(axle_count, 0, 20_000), row(axle_count, 41, 34_000)])
 
-    // A longer group has only its bridge limit.
-    group_table.push(row(axle_count, 97, 2_147_483_647))
+    // A longer group's limit equals its bridge limit. Each of its gaps is at most 8 feet.
+    for feet in 8..=8 * (axle_count - 1) {
+      group_table.push(row(axle_count, max(feet * 12, 97), bridge_formula(axle_count, feet)))
+    }
 
     // The formula applies to a pair only once it's too long to be a tandem.
     shortest = if axle_count == 2 { 97 } else { 0 }
     for feet in shortest / 12..=200 {
-      // This is the bridge formula, to the nearest 500 pounds with halves rounded down.
-      units =
-        (2 * feet * axle_count + axle_count - 2) / (2 * (axle_count - 1)) + 12 * axle_count + 36
-      bridge_table.push(row(axle_count, max(feet * 12, shortest), 500 * units))
+      bridge_table.push(row(axle_count, max(feet * 12, shortest), bridge_formula(axle_count, feet)))
     }
   }
 

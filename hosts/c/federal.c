@@ -16,14 +16,19 @@ static axles_Row row(int axles, int min_span, int pounds) {
 }
 
 axles_Limits federal_limits(void) {
-  static axles_Row group_rows[MAX_AXLES * 3], bridge_rows[MAX_AXLES * (MAX_FEET + 1)];
+  static axles_Row group_rows[MAX_AXLES * (MAX_FEET + 1)], bridge_rows[MAX_AXLES * (MAX_FEET + 1)];
   size_t group_count = 0, bridge_count = 0;
   for (int axles = 2; axles <= MAX_AXLES; axles++) {
-    // Any number of axles count as a single one within 40 inches, and as a tandem within 96. A longer
-    // group has only its bridge limit, so the last row allows any weight.
+    // Any number of axles count as a single one within 40 inches, and as a tandem within 96.
     group_rows[group_count++] = row(axles, 0, 20000);
     group_rows[group_count++] = row(axles, SINGLE_INCHES + 1, 34000);
-    group_rows[group_count++] = row(axles, TANDEM_INCHES + 1, INT32_MAX);
+
+    // A longer group's limit equals its bridge limit, so that a permit has to raise both. These rows go as
+    // far as one group can span.
+    for (int feet = TANDEM_INCHES / 12; feet * 12 <= (axles - 1) * TANDEM_INCHES; feet++) {
+      int min_span = feet * 12 == TANDEM_INCHES ? TANDEM_INCHES + 1 : shortest_span(feet);
+      group_rows[group_count++] = row(axles, min_span, bridge_formula(axles, feet));
+    }
 
     for (int feet = 0; feet <= MAX_FEET; feet++) {
       // The formula applies to a pair only once it's too long to be a tandem.

@@ -158,7 +158,7 @@ static void test_long_truck(void) {
 
   axles_Truck truck = {.weights = {.data = weights, .size = COUNT}, .spacings = {.data = spacings, .size = COUNT - 1}};
   axles_Limits wide = limits;
-  wide.bridge_table = (axles_RowList){.data = rows, .size = COUNT};
+  wide.group_table = wide.bridge_table = (axles_RowList){.data = rows, .size = COUNT};
   axles_VerdictOrProblem answer = axles_judge(&truck, &wide, no_permit);
   EXPECT(answer.kind == axles_VerdictOrProblem_ok && answer.ok.groups.size == 2);
   EXPECT(answer.ok.excesses.size == 1 && answer.ok.excesses.data[0].pounds_over == 1420000);
