@@ -1,5 +1,6 @@
 #!/bin/sh
-# Tests the station's rules for permit and rig lines. It takes the built station, and a folder to write in.
+# Tests the station's rules for readings, permit lines and rig lines.
+# It takes the built station, and a folder to write in.
 set -eu
 station=$1 scratch=$2
 
@@ -153,6 +154,24 @@ expect_excess "$tridem" "axles 4-6 at 43500 lb, 1000 lb over the group limit of 
 expect_excess "$tridem bridge:4-6=44000" "axles 4-6 at 43500 lb, 1000 lb over the group limit of 42500 lb"
 expect_excess "$tridem group:4-6=44000" "axles 4-6 at 43500 lb, 1000 lb over the bridge limit of 42500 lb"
 expect_legal "$tridem bridge:4-6=44000 group:4-6=44000"
+
+# Expects $1 to get no verdict, and a message in plain words that has each of the other arguments in it.
+expect_refusal() {
+  arguments=$1
+  shift
+  run $arguments
+  [ $status = 2 ] && [ ! -s "$scratch/out.txt" ] || fail "$arguments exits with $status, and isn't refused"
+  ! grep -qE '\.stet|Pounds|Inches' "$scratch/err.txt" || fail "$arguments is refused in the library's words"
+  for words in "$@"; do
+    grep -qF "$words" "$scratch/err.txt" || fail "the refusal of $arguments doesn't say $words"
+  done
+}
+
+# A raised axle can't be given as the few pounds that a scale shows for it.
+expect_excess "18000 170 17000 52 17000" "axles 1-3 at 52000 lb, 2000 lb over the bridge limit of 50000 lb"
+for pounds in 20 0 99; do expect_refusal "18000 120 $pounds 50 17000 52 17000" "axle 2" raised; done
+expect_legal "18000 120 100 50 17000 52 17000"
+expect_refusal "12000 200 2147483648" "axle 2"
 
 semi="12000 200 17000 52 17000 400 18000 48 18000"
 tractor=tractor=3/19000
