@@ -20,19 +20,20 @@
 9. A predicted truck, given to the station again with the same permit lines, is accepted and is legal.
 10. The station reads a number whole or refuses it, so `18,000` is never 18.
 11. A plan is found whenever one exists, and no piece comes off if the rig's slides could make the truck
-    legal with fewer off.
+    legal with fewer off. The one exception is the station's: it leaves out a plan whose truck it would refuse.
 12. An overlength truck is never called legal, whatever its permit, and the inches over are exact.
 13. When no kingpin distance is given, the weights and spacings alone decide whether a truck is legal.
 14. With the federal tables, a group of three or more axles that's heavier than the bridge formula allows is
     legal only if a `group` line allows that weight.
+15. The station gives no verdict on a reading outside the limits in README.md.
 
 ## Other rules
 - A weight that equals its limit is legal. There's no tolerance for the scales.
 - A rig may give its kingpin distance, as it was taped, with the local limit. A truck is overlength if the
   distance is greater, and fine if it's equal. That's stated in inches, apart from the excesses. The distance
   isn't compared with the spacings.
-- A weight or a spacing below 1 is rejected. A raised axle has to be left out, since it would otherwise
-  count toward a higher bridge limit.
+- The library rejects a weight or a spacing below 1. A raised axle has to be left out, since it would
+  otherwise count toward a higher bridge limit.
 - A run that breaks several limits is one excess, against the lowest. Ties go to an axle limit, then
   group, bridge and gross.
 - A truck gets no verdict if the tables say nothing about one of its runs, since calling it legal would
@@ -51,7 +52,7 @@
   gets none.
 - A transfer is rounded to the nearest pound, or to the even one on a tie. A support's axles share it
   evenly, with any odd pounds on the last of them.
-- A remedy may leave as little as one pound on an axle, but no less.
+- The library's remedies may leave as little as one pound on an axle, but no less.
 - Weights and spacings don't say what can move, so `judge` guesses one body, across the last gap between
   groups that's at least half as long as the longest gap. It rests on the group ahead of that gap, and on
   all the axles behind it. The guess can be wrong either way: it asks a dump truck to slide its trailing
@@ -105,7 +106,9 @@
 - A refusal exits 2 with no verdict. On standard error it quotes the first such permit or rig line and says
   in plain words what's wrong, with no source file or type name. Spacings play no part in it, and weights
   only for a tractor that's too heavy.
+- The first bad weight from the front is refused ahead of any permit or rig line, however many digits it has.
+  One with a sign, such as `-20`, isn't a number to the station, and gets the usage.
 - A standing permit covers many trucks, so a `group`, `bridge` or `gross` line whose count doesn't fit this
   truck is accepted and does nothing, however large the count is.
 - The station reads its arguments in order. If one that isn't a number, a permit line or a rig line, such as
-  `tandem=40000`, comes before any line that it would refuse, it prints its usage and exits 2.
+  `tandem=40000`, comes before anything that it would refuse, it prints its usage and exits 2.

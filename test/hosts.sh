@@ -35,7 +35,7 @@ weigh() {
   done
   weigh 18000 150 17000 54 17000
   weigh 12000 200 17000 52 17000 400 20000 48 20000 gross=90000 bridge:5=90000 bridge:2-5=74000 group=39000
-  weigh 1 99 1 99 1 99 1 99 1 99 1 99 1 99 1 99 1 99 1
+  weigh 100 99 100 99 100 99 100 99 100 99 100 99 100 99 100 99 100 99 100
   weigh 12000 200
   weigh 12000 tandem=40000
   weigh 12000 200 17600 52 17600 400 15000 48 15000
@@ -58,6 +58,7 @@ weigh() {
   weigh 12000 200 15000 52 15000 400 18000 48.5 17000
   weigh 12000 200 15000 52 15000 400 18000 48 17000 group:4-5=36,000
   weigh 12000 200 99999999999999999999
+  weigh 12000 200 0
 
   # Every excess is stated.
   weigh 12000 200 21000 52 21000
@@ -137,8 +138,6 @@ weigh() {
   weigh $semi $rig $tail kingpin=492/480
 } > dist/station.txt
 diff -u hosts/c/station.expected dist/station.txt
-
-weigh 12000 200 0 | tr '\n' ' ' | grep -q "No verdict: .*Pounds.* exit 2"
 
 # The most excesses that the tables can give is one for each of the 45 runs of nine axles.
 weigh 99000 $(for axle in $(seq 2 9); do echo 99 99000; done) |

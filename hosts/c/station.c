@@ -1,6 +1,5 @@
 // A small weigh station, which judges one truck by the federal limits. It numbers axles from 1.
 // It exits with 0 for a legal truck, 1 for one that's overweight or overlength, and 2 if it can't give a verdict.
-#include <errno.h>
 #include <inttypes.h>
 #include <stdio.h>
 #include <stdlib.h>
@@ -9,6 +8,10 @@
 #include "federal.h"
 
 enum { LEGAL, ILLEGAL, NO_VERDICT };
+
+// A reading past one of these limits is a slip, which could make an illegal truck look legal. The library would
+// take it as given.
+enum { LEAST_AXLE_POUNDS = 100 };
 
 static const char usage[] =
   "usage: station POUNDS [INCHES POUNDS]... [LIMIT[:COUNT|:FIRST-LAST]=POUNDS]...\n"
@@ -31,11 +34,10 @@ static bool read_word(const char **text, const char *word) {
   return true;
 }
 
-// A number that's too large is read as INT64_MAX, and sets errno. That's more axles than any truck has.
+// A number that's too large is read as INT64_MAX, which is out of every range, and more axles than any truck has.
 static bool read_number(const char **text, int64_t *number) {
   if (**text < '0' || **text > '9') return false;
   char *end;
-  errno = 0;
   *number = strtoll(*text, &end, 10);
   *text = end;
   return true;
@@ -74,12 +76,21 @@ static bool read_limit(const char **text, axles_Allowance *allowance) {
 }
 
 static bool parse_number(const char *text, int64_t *number) {
-  return read_number(&text, number) && *text == '\0' && errno == 0;
+  return read_number(&text, number) && *text == '\0';
 }
 
 // The range is that of the library's Pounds.
 static bool parse_figure(const char *text, int64_t *pounds) {
   return parse_number(text, pounds) && *pounds >= 1 && *pounds <= INT32_MAX;
+}
+
+static bool is_axle_weight(int64_t pounds) { return pounds >= LEAST_AXLE_POUNDS && pounds <= INT32_MAX; }
+
+static bool accepts_readings(const axles_Truck *truck) {
+  for (size_t i = 0; i < truck->weights.size; i++) {
+    if (!is_axle_weight(truck->weights.data[i])) return false;
+  }
+  return true;
 }
 
 // Each `_fault` function says why a permit line is refused, or returns NULL. The library would ignore such
@@ -206,6 +217,12 @@ static int refuse_line(const char *kind, const char *line, const char *fault) {
   return NO_VERDICT;
 }
 
+static int refuse_weight(size_t axle, int64_t pounds) {
+  fprintf(stderr, "No verdict: the weight of axle %zu is refused.\nIt has to be from %d to %d pounds.%s\n", axle,
+          LEAST_AXLE_POUNDS, INT32_MAX, pounds < LEAST_AXLE_POUNDS ? " Leave out an axle that's raised." : "");
+  return NO_VERDICT;
+}
+
 static int print_usage(void) {
   fputs(usage, stderr);
   return NO_VERDICT;
@@ -284,10 +301,16 @@ static void print_findings(int64_t total_weight, axles_GroupList groups, axles_E
   for (size_t i = 0; i < excesses.size; i++) print_excess(&excesses.data[i]);
 }
 
+// A remedy or a plan is left out if the station would refuse its truck when the driver came back.
 static void print_verdict(const axles_Verdict *verdict) {
   print_findings(verdict->total_weight, verdict->groups, verdict->excesses, false);
-  for (size_t i = 0; i < verdict->remedies.size; i++) print_remedy(&verdict->remedies.data[i]);
-  if (verdict->excesses.size && !verdict->remedies.size) printf("No slide or load shift was found.\n");
+  bool has_remedy = false;
+  for (size_t i = 0; i < verdict->remedies.size; i++) {
+    if (!accepts_readings(&verdict->remedies.data[i].predicted)) continue;
+    print_remedy(&verdict->remedies.data[i]);
+    has_remedy = true;
+  }
+  if (verdict->excesses.size && !has_remedy) printf("No slide or load shift was found.\n");
 }
 
 static bool is_legal(const axles_RigVerdict *verdict) {
@@ -300,7 +323,8 @@ static void print_rig_verdict(const axles_RigVerdict *verdict, const axles_Rig *
     printf("Kingpin: %" PRId64 " in, %" PRId64 " in over the limit of %" PRId64 " in\n",
            rig->kingpin.value.distance, verdict->overlength.value, rig->kingpin.value.limit);
   }
-  if (verdict->plan.is_some) print_plan(&verdict->plan.value, rig->tractor);
+  const axles_Plan *plan = &verdict->plan.value;
+  if (verdict->plan.is_some && accepts_readings(&plan->predicted)) print_plan(plan, rig->tractor);
   else if (!is_legal(verdict)) printf("No plan was found.\n");
 }
 
@@ -366,8 +390,12 @@ int main(int argc, char **argv) {
 
   int at = 1;
   for (; at < argc && parse_number(argv[at], &number); at++) {
-    if (at % 2 == 1) weights[truck.weights.size++] = number;
-    else spacings[truck.spacings.size++] = number;
+    if (at % 2 == 1) {
+      weights[truck.weights.size++] = number;
+      if (!is_axle_weight(number)) return refuse_weight(truck.weights.size, number);
+    } else {
+      spacings[truck.spacings.size++] = number;
+    }
   }
   if (truck.weights.size != truck.spacings.size + 1) return print_usage();
 

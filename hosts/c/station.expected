@@ -45,7 +45,7 @@ Remedy: slide axles 4-5 back 12 in
 Remedy: move 1000 lb of cargo forward 450 in
   predicted: 12000 200 17500 52 17500 400 19500 48 19500
 exit 1
-$ station 1 99 1 99 1 99 1 99 1 99 1 99 1 99 1 99 1 99 1
+$ station 100 99 100 99 100 99 100 99 100 99 100 99 100 99 100 99 100 99 100
 No verdict: the tables have no limit for axles 1-10
 exit 2
 $ station 12000 200
@@ -206,12 +206,12 @@ No verdict: the permit line "group:4-5=36,000" is refused.
 The figure has to be from 1 to 2147483647 pounds, in digits alone.
 exit 2
 $ station 12000 200 99999999999999999999
-usage: station POUNDS [INCHES POUNDS]... [LIMIT[:COUNT|:FIRST-LAST]=POUNDS]...
-Give each axle's weight, with the spacings between them, and then the lines of any permit.
-A LIMIT is steer, axle, group, bridge or gross.
-For a semi's plan, add tractor=AXLES/POUNDS to those lines, with any of slider=INCHES/FORWARD/BACK,
-fifth=INCHES/FORWARD/BACK and a piece=POUNDS/INCHES for each piece that can come off.
-With the tractor, kingpin=INCHES/LIMIT checks the distance from the kingpin to the trailer's axles.
+No verdict: the weight of axle 2 is refused.
+It has to be from 100 to 2147483647 pounds.
+exit 2
+$ station 12000 200 0
+No verdict: the weight of axle 2 is refused.
+It has to be from 100 to 2147483647 pounds. Leave out an axle that's raised.
 exit 2
 $ station 12000 200 21000 52 21000
 Overweight: 54000 lb in all

@@ -173,6 +173,14 @@ for pounds in 20 0 99; do expect_refusal "18000 120 $pounds 50 17000 52 17000" "
 expect_legal "18000 120 100 50 17000 52 17000"
 expect_refusal "12000 200 2147483648" "axle 2"
 
+# Nor is a plan printed if it would leave an axle that light.
+heavy="12000 200 15000 52 15000 400 18000 48 17000"
+expect_plan() { expect_lines "$1" "^Plan|predicted|found" "$(printf 'Plan: %s\n  predicted: %s' "$2" "$3")"; }
+expect_no_plan() { expect_lines "$1" "^Plan|predicted|found" "No plan was found."; }
+expect_plan "$heavy tractor=3/19000 piece=33800/450" "take off 1 piece, 33800 lb" \
+  "12000 200 15000 52 15000 400 1100 48 100"
+expect_no_plan "$heavy tractor=3/19000 piece=33802/450"
+
 semi="12000 200 17000 52 17000 400 18000 48 18000"
 tractor=tractor=3/19000
 
