@@ -181,6 +181,15 @@ expect_plan "$heavy tractor=3/19000 piece=33800/450" "take off 1 piece, 33800 lb
   "12000 200 15000 52 15000 400 1100 48 100"
 expect_no_plan "$heavy tractor=3/19000 piece=33802/450"
 
+# A kingpin distance or limit in feet isn't taken for inches, and no plan ends at one that would be.
+light="12000 200 15000 52 15000 400 16000 48 16000 tractor=3/19000"
+for line in kingpin=41/480 kingpin=43/40 kingpin=474/40 kingpin=99/100 kingpin=100/99; do
+  expect_refusal "$light $line" "\"$line\"" inches
+done
+expect_legal "$light kingpin=100/100"
+expect_lines "$light slider=6/8/8 kingpin=106/100" ^Plan "Plan: slide axles 4-5 forward 6 in"
+expect_no_plan "$light slider=6/8/8 kingpin=105/100"
+
 semi="12000 200 17000 52 17000 400 18000 48 18000"
 tractor=tractor=3/19000
 
