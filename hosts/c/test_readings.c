@@ -90,6 +90,13 @@ static bool is_ruled_out(const Submission *given, char words[TEXT_SIZE]) {
       return true;
     }
   }
+  if (!given->has_rig) return false;
+
+  axles_KingpinOrNone kingpin = given->rig.kingpin;
+  if (kingpin.is_some && (kingpin.value.distance < 100 || kingpin.value.limit < 100)) {
+    append(words, "\"kingpin=%" PRId64 "/%" PRId64 "\"", kingpin.value.distance, kingpin.value.limit);
+    return true;
+  }
   return false;
 }
 
@@ -173,6 +180,13 @@ static int64_t draw_weight(void) {
   return one_in(8) ? draw(100, 700) : one_in(8) ? draw(20001, 21000) : draw(12000, 18000);
 }
 
+// Either number may be in feet, or so near the least that a slide forward could pass it.
+static axles_Kingpin draw_kingpin(void) {
+  int64_t limit = ONE_OF(480, 480, draw(99, 104), draw(100, 104), draw(30, 60));
+  int64_t distance = one_in(8) ? draw(1, 101) : limit + draw(-10, 20);
+  return (axles_Kingpin){.distance = distance, .limit = limit};
+}
+
 // Draws a semi that's often a little overweight, so that it gets a remedy or a plan.
 static Submission draw_semi(axles_Piece *piece) {
   int tractor_axles = draw(2, 3);
@@ -188,7 +202,7 @@ static Submission draw_semi(axles_Piece *piece) {
     .slider = {.is_some = true, .value = {.hole_spacing = draw(1, 6), .holes_forward = 8, .holes_back = 8}},
     .fifth_wheel = {.is_some = true, .value = {.hole_spacing = 2, .holes_forward = 6, .holes_back = 6}},
     .pieces = {.data = piece, .size = 1},
-    .kingpin = {.is_some = one_in(2), .value = {.distance = draw(460, 500), .limit = 480}},
+    .kingpin = {.is_some = one_in(2), .value = draw_kingpin()},
   };
   return given;
 }
