@@ -99,7 +99,8 @@
   - a tractor that the library refuses, a second `tractor`, `slider`, `fifth` or `kingpin`, and any of the
     others without `tractor`.
   - a number that's missing, extra, not in digits alone or out of range. Holes go from 0 to 65535, a piece's
-    distance from 0 to 2147483647, and other inches and pounds from 1 to 2147483647.
+    distance from 0 to 2147483647, a `kingpin` line's numbers from 100 to 2147483647, and other inches and
+    pounds from 1 to 2147483647.
 - The station exits 1 for an overlength truck, and prints its `Kingpin:` line after any excesses and before the
   plan. Its first line says `Overweight` if there's an excess, and otherwise `Overlength`. A plan's `predicted:`
   line has no kingpin distance, so that it can be given again without a rig.

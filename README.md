@@ -72,12 +72,14 @@ new one when you submit the truck again. Here that's `kingpin=480/480`.
 A slip in a reading can make an illegal truck look legal. So the station says what's wrong, and exits 2 with no
 verdict, for:
 - **A weight** under 100 lb or over 2147483647. Leave out an axle that's raised.
+- **A `kingpin` line** with either number under 100. Both are in inches, though the law gives them in feet.
 
 A slip within these limits isn't caught, such as a raised axle that's given as 100 lb. The limits are the station's
 alone, and the library takes readings as given.
 
-The station leaves out a remedy or a plan whose predicted truck it would refuse. If that leaves nothing, it says
-that none was found. It doesn't look for another, though there may be one.
+The station leaves out a remedy or a plan whose predicted truck it would refuse, counting the same tractor and the
+new kingpin distance. If that leaves nothing, it says that none was found. It doesn't look for another, though there
+may be one.
 
 ## Call it
 out/axles.h describes each type. The library numbers axles from 0, and keeps no state.

@@ -123,8 +123,8 @@ weigh() {
   weigh $light kingpin=481/480 $tractor
   weigh $semi $tractor kingpin=492/480
   weigh $semi $tractor kingpin=492/480 group:4-5=36000 gross=90000 bridge=90000
-  weigh $light $tractor kingpin=2147483647/1
-  weigh $light $tractor kingpin=1/2147483647
+  weigh $light $tractor kingpin=2147483647/100
+  weigh $light $tractor kingpin=100/2147483647
   for lines in kingpin=492 kingpin=492/480/6 kingpin=0/480 kingpin=492/0 kingpin=492/2147483648 kingpin=41.5/40 \
     "kingpin=474/480 kingpin=474/492"; do
     weigh $light $tractor $lines

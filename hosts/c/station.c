@@ -11,7 +11,7 @@ enum { LEGAL, ILLEGAL, NO_VERDICT };
 
 // A reading past one of these limits is a slip, which could make an illegal truck look legal. The library would
 // take it as given.
-enum { LEAST_AXLE_POUNDS = 100 };
+enum { LEAST_AXLE_POUNDS = 100, LEAST_KINGPIN_INCHES = 100 };
 
 static const char usage[] =
   "usage: station POUNDS [INCHES POUNDS]... [LIMIT[:COUNT|:FIRST-LAST]=POUNDS]...\n"
@@ -184,9 +184,9 @@ static const char *add_piece(const char *text, axles_PieceList *pieces) {
 
 static const char *add_kingpin(const char *text, axles_KingpinOrNone *kingpin) {
   if (kingpin->is_some) return "The kingpin distance has already been given.";
-  if (!read_within(&text, 1, INT32_MAX, &kingpin->value.distance) || !read_word(&text, "/") ||
-      !read_within(&text, 1, INT32_MAX, &kingpin->value.limit) || *text != '\0') {
-    return "Give INCHES/LIMIT in digits alone, each from 1 to 2147483647 inches.";
+  if (!read_within(&text, LEAST_KINGPIN_INCHES, INT32_MAX, &kingpin->value.distance) || !read_word(&text, "/") ||
+      !read_within(&text, LEAST_KINGPIN_INCHES, INT32_MAX, &kingpin->value.limit) || *text != '\0') {
+    return "Give INCHES/LIMIT in digits alone, each from 100 to 2147483647. Both are in inches, not feet.";
   }
   kingpin->is_some = true;
   return NULL;
@@ -201,6 +201,14 @@ static bool take_rig_line(const char *text, const axles_Truck *truck, axles_Rig 
   else if (read_word(&text, "kingpin=")) *fault = add_kingpin(text, &rig->kingpin);
   else return false;
   return true;
+}
+
+// Returns whether a plan's truck would be accepted with the same tractor, and its new kingpin distance.
+static bool accepts_plan(const axles_Plan *plan, const axles_Rig *rig) {
+  if (!accepts_readings(&plan->predicted)) return false;
+  axles_SlideOrNone slide = plan->steps.trailer;
+  bool is_shortened = rig->kingpin.is_some && slide.is_some && slide.value.direction == axles_Direction_forward;
+  return !is_shortened || rig->kingpin.value.distance - slide.value.inches >= LEAST_KINGPIN_INCHES;
 }
 
 static int count_lines(int argc, char **argv, const char *word) {
@@ -323,8 +331,7 @@ static void print_rig_verdict(const axles_RigVerdict *verdict, const axles_Rig *
     printf("Kingpin: %" PRId64 " in, %" PRId64 " in over the limit of %" PRId64 " in\n",
            rig->kingpin.value.distance, verdict->overlength.value, rig->kingpin.value.limit);
   }
-  const axles_Plan *plan = &verdict->plan.value;
-  if (verdict->plan.is_some && accepts_readings(&plan->predicted)) print_plan(plan, rig->tractor);
+  if (verdict->plan.is_some && accepts_plan(&verdict->plan.value, rig)) print_plan(&verdict->plan.value, rig->tractor);
   else if (!is_legal(verdict)) printf("No plan was found.\n");
 }
 

@@ -554,15 +554,15 @@ Group: axles 4-5 at 35000 lb
 Kingpin: 492 in, 12 in over the limit of 480 in
 No plan was found.
 exit 1
-$ station 12000 200 15000 52 15000 400 16000 48 16000 tractor=3/19000 kingpin=2147483647/1
+$ station 12000 200 15000 52 15000 400 16000 48 16000 tractor=3/19000 kingpin=2147483647/100
 Overlength: 74000 lb in all
 Group: axle 1 at 12000 lb
 Group: axles 2-3 at 30000 lb
 Group: axles 4-5 at 32000 lb
-Kingpin: 2147483647 in, 2147483646 in over the limit of 1 in
+Kingpin: 2147483647 in, 2147483547 in over the limit of 100 in
 No plan was found.
 exit 1
-$ station 12000 200 15000 52 15000 400 16000 48 16000 tractor=3/19000 kingpin=1/2147483647
+$ station 12000 200 15000 52 15000 400 16000 48 16000 tractor=3/19000 kingpin=100/2147483647
 Legal: 74000 lb in all
 Group: axle 1 at 12000 lb
 Group: axles 2-3 at 30000 lb
@@ -570,27 +570,27 @@ Group: axles 4-5 at 32000 lb
 exit 0
 $ station 12000 200 15000 52 15000 400 16000 48 16000 tractor=3/19000 kingpin=492
 No verdict: the rig line "kingpin=492" is refused.
-Give INCHES/LIMIT in digits alone, each from 1 to 2147483647 inches.
+Give INCHES/LIMIT in digits alone, each from 100 to 2147483647. Both are in inches, not feet.
 exit 2
 $ station 12000 200 15000 52 15000 400 16000 48 16000 tractor=3/19000 kingpin=492/480/6
 No verdict: the rig line "kingpin=492/480/6" is refused.
-Give INCHES/LIMIT in digits alone, each from 1 to 2147483647 inches.
+Give INCHES/LIMIT in digits alone, each from 100 to 2147483647. Both are in inches, not feet.
 exit 2
 $ station 12000 200 15000 52 15000 400 16000 48 16000 tractor=3/19000 kingpin=0/480
 No verdict: the rig line "kingpin=0/480" is refused.
-Give INCHES/LIMIT in digits alone, each from 1 to 2147483647 inches.
+Give INCHES/LIMIT in digits alone, each from 100 to 2147483647. Both are in inches, not feet.
 exit 2
 $ station 12000 200 15000 52 15000 400 16000 48 16000 tractor=3/19000 kingpin=492/0
 No verdict: the rig line "kingpin=492/0" is refused.
-Give INCHES/LIMIT in digits alone, each from 1 to 2147483647 inches.
+Give INCHES/LIMIT in digits alone, each from 100 to 2147483647. Both are in inches, not feet.
 exit 2
 $ station 12000 200 15000 52 15000 400 16000 48 16000 tractor=3/19000 kingpin=492/2147483648
 No verdict: the rig line "kingpin=492/2147483648" is refused.
-Give INCHES/LIMIT in digits alone, each from 1 to 2147483647 inches.
+Give INCHES/LIMIT in digits alone, each from 100 to 2147483647. Both are in inches, not feet.
 exit 2
 $ station 12000 200 15000 52 15000 400 16000 48 16000 tractor=3/19000 kingpin=41.5/40
 No verdict: the rig line "kingpin=41.5/40" is refused.
-Give INCHES/LIMIT in digits alone, each from 1 to 2147483647 inches.
+Give INCHES/LIMIT in digits alone, each from 100 to 2147483647. Both are in inches, not feet.
 exit 2
 $ station 12000 200 15000 52 15000 400 16000 48 16000 tractor=3/19000 kingpin=474/480 kingpin=474/492
 No verdict: the rig line "kingpin=474/492" is refused.
