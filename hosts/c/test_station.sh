@@ -190,6 +190,22 @@ expect_legal "$light kingpin=100/100"
 expect_lines "$light slider=6/8/8 kingpin=106/100" ^Plan "Plan: slide axles 4-5 forward 6 in"
 expect_no_plan "$light slider=6/8/8 kingpin=105/100"
 
+# A weight isn't taken for a spacing, even if that leaves the last axle with no weight.
+for readings in "12000 17000 17000 20000 20000" "12000 17000 17000 20000" "12000 2401 15000" "12000 0 15000" \
+  "12000 99999999999999999999 15000"; do
+  expect_refusal "$readings" "between axles 1 and 2" "weights and spacings alternate"
+done
+expect_refusal "12000 200 17000 17000 400 20000 20000" "between axles 2 and 3"
+expect_legal "12000 2400 15000"
+
+# The first bad reading is the only fault that's reported.
+expect_refusal "12000 0 15000 52 20 tractor=1/9000 group=0" "between axles 1 and 2"
+! grep -qE "=|axle 3" "$scratch/err.txt" || fail "a later fault is reported along with a bad spacing"
+
+# A slide is left out if it would make a spacing too long.
+expect_lines "12000 200 15000 52 15000 2400 17100 48 17000" ^Remedy "Remedy: move 100 lb of cargo forward 2450 in"
+expect_lines "12000 200 15000 52 15000 2388 17100 48 17000" "^Remedy: slide" "Remedy: slide axles 4-5 back 12 in"
+
 semi="12000 200 17000 52 17000 400 18000 48 18000"
 tractor=tractor=3/19000
 
