@@ -89,6 +89,10 @@ static bool is_ruled_out(const Submission *given, char words[TEXT_SIZE]) {
       append(words, "axle %d ", axle);
       return true;
     }
+    if (axle < given->axle_count && (given->spacings[axle - 1] == 0 || given->spacings[axle - 1] > 2400)) {
+      append(words, "axles %d and %d ", axle, axle + 1);
+      return true;
+    }
   }
   if (!given->has_rig) return false;
 
@@ -180,6 +184,13 @@ static int64_t draw_weight(void) {
   return one_in(8) ? draw(100, 700) : one_in(8) ? draw(20001, 21000) : draw(12000, 18000);
 }
 
+// The gap behind the tractor is the one that a slide changes, so it's often within a few holes of a limit.
+static int64_t draw_spacing(int gap, int tractor_axles) {
+  if (one_in(40)) return ONE_OF(0, 1, 2400, 2401, draw_weight());
+  if (gap == tractor_axles - 1) return one_in(4) ? draw(2380, 2400) : draw(200, 500);
+  return gap == 0 ? 200 : draw(48, 54);
+}
+
 // Either number may be in feet, or so near the least that a slide forward could pass it.
 static axles_Kingpin draw_kingpin(void) {
   int64_t limit = ONE_OF(480, 480, draw(99, 104), draw(100, 104), draw(30, 60));
@@ -192,9 +203,7 @@ static Submission draw_semi(axles_Piece *piece) {
   int tractor_axles = draw(2, 3);
   Submission given = {.axle_count = tractor_axles + draw(1, 4), .has_permit = !one_in(4), .has_rig = one_in(2)};
   for (int axle = 0; axle < given.axle_count; axle++) given.weights[axle] = draw_weight();
-  for (int gap = 0; gap < given.axle_count - 1; gap++) {
-    given.spacings[gap] = gap == 0 ? 200 : gap == tractor_axles - 1 ? draw(200, 500) : draw(48, 54);
-  }
+  for (int gap = 0; gap < given.axle_count - 1; gap++) given.spacings[gap] = draw_spacing(gap, tractor_axles);
 
   *piece = (axles_Piece){.pounds = draw(500, 3000), .inches_back = draw(0, 500)};
   given.rig = (axles_Rig){
