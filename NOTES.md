@@ -107,8 +107,9 @@
 - A refusal exits 2 with no verdict. On standard error it quotes the first such permit or rig line and says
   in plain words what's wrong, with no source file or type name. Spacings play no part in it, and weights
   only for a tractor that's too heavy.
-- The first bad weight from the front is refused ahead of any permit or rig line, however many digits it has.
-  One with a sign, such as `-20`, isn't a number to the station, and gets the usage.
+- The first bad weight or spacing from the front is refused ahead of any permit or rig line, however many digits
+  it has, and even if the readings end with a spacing. One with a sign, such as `-20`, isn't a number to the
+  station, and gets the usage.
 - A standing permit covers many trucks, so a `group`, `bridge` or `gross` line whose count doesn't fit this
   truck is accepted and does nothing, however large the count is.
 - The station reads its arguments in order. If one that isn't a number, a permit line or a rig line, such as

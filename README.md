@@ -72,6 +72,7 @@ new one when you submit the truck again. Here that's `kingpin=480/480`.
 A slip in a reading can make an illegal truck look legal. So the station says what's wrong, and exits 2 with no
 verdict, for:
 - **A weight** under 100 lb or over 2147483647. Leave out an axle that's raised.
+- **A spacing** of 0 or over 2400 inches. Weights and spacings alternate, so one of these is often a weight.
 - **A `kingpin` line** with either number under 100. Both are in inches, though the law gives them in feet.
 
 A slip within these limits isn't caught, such as a raised axle that's given as 100 lb. The limits are the station's

@@ -11,7 +11,7 @@ enum { LEGAL, ILLEGAL, NO_VERDICT };
 
 // A reading past one of these limits is a slip, which could make an illegal truck look legal. The library would
 // take it as given.
-enum { LEAST_AXLE_POUNDS = 100, LEAST_KINGPIN_INCHES = 100 };
+enum { LEAST_AXLE_POUNDS = 100, MOST_SPACING_INCHES = 2400, LEAST_KINGPIN_INCHES = 100 };
 
 static const char usage[] =
   "usage: station POUNDS [INCHES POUNDS]... [LIMIT[:COUNT|:FIRST-LAST]=POUNDS]...\n"
@@ -86,9 +86,12 @@ static bool parse_figure(const char *text, int64_t *pounds) {
 
 static bool is_axle_weight(int64_t pounds) { return pounds >= LEAST_AXLE_POUNDS && pounds <= INT32_MAX; }
 
+static bool is_spacing(int64_t inches) { return inches >= 1 && inches <= MOST_SPACING_INCHES; }
+
 static bool accepts_readings(const axles_Truck *truck) {
   for (size_t i = 0; i < truck->weights.size; i++) {
     if (!is_axle_weight(truck->weights.data[i])) return false;
+    if (i < truck->spacings.size && !is_spacing(truck->spacings.data[i])) return false;
   }
   return true;
 }
@@ -228,6 +231,12 @@ static int refuse_line(const char *kind, const char *line, const char *fault) {
 static int refuse_weight(size_t axle, int64_t pounds) {
   fprintf(stderr, "No verdict: the weight of axle %zu is refused.\nIt has to be from %d to %d pounds.%s\n", axle,
           LEAST_AXLE_POUNDS, INT32_MAX, pounds < LEAST_AXLE_POUNDS ? " Leave out an axle that's raised." : "");
+  return NO_VERDICT;
+}
+
+static int refuse_spacing(size_t axle_ahead) {
+  fprintf(stderr, "No verdict: the spacing between axles %zu and %zu is refused.\n", axle_ahead, axle_ahead + 1);
+  fprintf(stderr, "It has to be from 1 to %d inches, and weights and spacings alternate.\n", MOST_SPACING_INCHES);
   return NO_VERDICT;
 }
 
@@ -402,6 +411,7 @@ int main(int argc, char **argv) {
       if (!is_axle_weight(number)) return refuse_weight(truck.weights.size, number);
     } else {
       spacings[truck.spacings.size++] = number;
+      if (!is_spacing(number)) return refuse_spacing(truck.spacings.size);
     }
   }
   if (truck.weights.size != truck.spacings.size + 1) return print_usage();
