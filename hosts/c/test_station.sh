@@ -206,6 +206,20 @@ expect_refusal "12000 0 15000 52 20 tractor=1/9000 group=0" "between axles 1 and
 expect_lines "12000 200 15000 52 15000 2400 17100 48 17000" ^Remedy "Remedy: move 100 lb of cargo forward 2450 in"
 expect_lines "12000 200 15000 52 15000 2388 17100 48 17000" "^Remedy: slide" "Remedy: slide axles 4-5 back 12 in"
 
+# A tractor ends where a group does, and it's refused in its turn among the other lines.
+for line in tractor=2/19000 tractor=4/19000; do
+  expect_refusal "$heavy slider=6/8/8 $line group=0" "\"$line\"" "same group"
+  expect_refusal "$heavy group=0 $line" '"group=0"'
+done
+expect_lines "$heavy slider=6/8/8 tractor=3/19000" ^Plan "Plan: slide axles 4-5 back 18 in"
+expect_refusal "12000 200 10000 52 10000 96 10000 tractor=3/19000" '"tractor=3/19000"' "same group"
+expect_legal "12000 200 10000 52 10000 97 10000 tractor=3/19000"
+
+# Nor is a plan printed if it would slide the trailer's axles into the tractor's group.
+shorten="tractor=3/19000 slider=6/8/8 kingpin=486/480"
+expect_lines "12000 200 8000 52 8000 103 8000 $shorten" ^Plan "Plan: slide axle 4 forward 6 in"
+expect_no_plan "12000 200 8000 52 8000 102 8000 $shorten"
+
 semi="12000 200 17000 52 17000 400 18000 48 18000"
 tractor=tractor=3/19000
 
