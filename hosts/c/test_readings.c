@@ -96,6 +96,12 @@ static bool is_ruled_out(const Submission *given, char words[TEXT_SIZE]) {
   }
   if (!given->has_rig) return false;
 
+  int64_t tractor_axles = given->rig.tractor.axle_count;
+  if (given->spacings[tractor_axles - 1] <= 96) {
+    append(words, "\"tractor=%" PRId64 "/", tractor_axles);
+    return true;
+  }
+
   axles_KingpinOrNone kingpin = given->rig.kingpin;
   if (kingpin.is_some && (kingpin.value.distance < 100 || kingpin.value.limit < 100)) {
     append(words, "\"kingpin=%" PRId64 "/%" PRId64 "\"", kingpin.value.distance, kingpin.value.limit);
@@ -187,7 +193,7 @@ static int64_t draw_weight(void) {
 // The gap behind the tractor is the one that a slide changes, so it's often within a few holes of a limit.
 static int64_t draw_spacing(int gap, int tractor_axles) {
   if (one_in(40)) return ONE_OF(0, 1, 2400, 2401, draw_weight());
-  if (gap == tractor_axles - 1) return one_in(4) ? draw(2380, 2400) : draw(200, 500);
+  if (gap == tractor_axles - 1) return ONE_OF(draw(95, 110), draw(200, 500), draw(200, 500), draw(2380, 2400));
   return gap == 0 ? 200 : draw(48, 54);
 }
 
@@ -207,7 +213,7 @@ static Submission draw_semi(axles_Piece *piece) {
 
   *piece = (axles_Piece){.pounds = draw(500, 3000), .inches_back = draw(0, 500)};
   given.rig = (axles_Rig){
-    .tractor = {.axle_count = tractor_axles, .pounds = 200},
+    .tractor = {.axle_count = one_in(8) ? draw(2, given.axle_count - 1) : tractor_axles, .pounds = 200},
     .slider = {.is_some = true, .value = {.hole_spacing = draw(1, 6), .holes_forward = 8, .holes_back = 8}},
     .fifth_wheel = {.is_some = true, .value = {.hole_spacing = 2, .holes_forward = 6, .holes_back = 6}},
     .pieces = {.data = piece, .size = 1},
