@@ -17,7 +17,8 @@
    pieces that were given.
 7. A permit line that the station accepts raises only the limits that it names.
 8. The station prints every excess that the library finds.
-9. A predicted truck, given to the station again with the same permit lines, is accepted and is legal.
+9. Every predicted truck that the station prints is accepted and legal when it's given again with the same
+   permit, tractor and any new kingpin distance.
 10. The station reads a number whole or refuses it, so `18,000` is never 18.
 11. A plan is found whenever one exists, and no piece comes off if the rig's slides could make the truck
     legal with fewer off. The one exception is the station's: it leaves out a plan whose truck it would refuse.
@@ -96,8 +97,8 @@
   - has a figure that isn't a whole number from 1 to 2147483647, in digits alone.
 - The station takes the rig lines `tractor`, `slider`, `fifth`, `piece` and `kingpin` among its permit lines,
   in any order, and reaches the pieces in the order that they're given. It refuses:
-  - a tractor that the library refuses, a second `tractor`, `slider`, `fifth` or `kingpin`, and any of the
-    others without `tractor`.
+  - a tractor that the library refuses, or else whose last axle is in the same group as the next one.
+  - a second `tractor`, `slider`, `fifth` or `kingpin`, and any of the others without `tractor`.
   - a number that's missing, extra, not in digits alone or out of range. Holes go from 0 to 65535, a piece's
     distance from 0 to 2147483647, a `kingpin` line's numbers from 100 to 2147483647, and other inches and
     pounds from 1 to 2147483647.
@@ -105,8 +106,8 @@
   plan. Its first line says `Overweight` if there's an excess, and otherwise `Overlength`. A plan's `predicted:`
   line has no kingpin distance, so that it can be given again without a rig.
 - A refusal exits 2 with no verdict. On standard error it quotes the first such permit or rig line and says
-  in plain words what's wrong, with no source file or type name. Spacings play no part in it, and weights
-  only for a tractor that's too heavy.
+  in plain words what's wrong, with no source file or type name. Weights and spacings play a part in
+  that only for a tractor that's too heavy or ends inside a group.
 - The first bad weight or spacing from the front is refused ahead of any permit or rig line, however many digits
   it has, and even if the readings end with a spacing. One with a sign, such as `-20`, isn't a number to the
   station, and gets the usage.

@@ -74,6 +74,7 @@ verdict, for:
 - **A weight** under 100 lb or over 2147483647. Leave out an axle that's raised.
 - **A spacing** of 0 or over 2400 inches. Weights and spacings alternate, so one of these is often a weight.
 - **A `kingpin` line** with either number under 100. Both are in inches, though the law gives them in feet.
+- **A `tractor` line** whose last axle is in the same group as the next one, which is within 96 inches of it.
 
 A slip within these limits isn't caught, such as a raised axle that's given as 100 lb. The limits are the station's
 alone, and the library takes readings as given.

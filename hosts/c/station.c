@@ -134,7 +134,7 @@ static const char *scope_fault(axles_LimitKind kind, axles_Scope scope, int64_t 
 
 // Asks the library about the tractor alone, so that it's refused in its turn among the other lines. Any
 // other problem is left for the verdict to report.
-static const char *tractor_fault(const axles_Truck *truck, axles_Tractor tractor) {
+static const char *library_tractor_fault(const axles_Truck *truck, axles_Tractor tractor) {
   axles_Limits limits = federal_limits();
   axles_Rig rig = {.tractor = tractor};
   axles_Heap heap = {0};
@@ -150,6 +150,16 @@ static const char *tractor_fault(const axles_Truck *truck, axles_Tractor tractor
     case axles_Problem_tractor_too_heavy: return "The tractor weighs more than its axles do.";
     default: return NULL;
   }
+}
+
+static const char *tractor_fault(const axles_Truck *truck, axles_Tractor tractor) {
+  const char *fault = library_tractor_fault(truck, tractor);
+  if (fault) return fault;
+
+  // The library would take such a tractor as given, and plan to pull the group apart.
+  size_t gap = tractor.axle_count - 1;
+  bool splits_group = gap < truck->spacings.size && truck->spacings.data[gap] <= federal_limits().group_spacing;
+  return splits_group ? "The tractor's last axle is in the same group as the next one. Count its axles again." : NULL;
 }
 
 // Each `add_` function takes what follows the = of a rig line. It says why that's refused, or returns NULL.
@@ -208,7 +218,7 @@ static bool take_rig_line(const char *text, const axles_Truck *truck, axles_Rig 
 
 // Returns whether a plan's truck would be accepted with the same tractor, and its new kingpin distance.
 static bool accepts_plan(const axles_Plan *plan, const axles_Rig *rig) {
-  if (!accepts_readings(&plan->predicted)) return false;
+  if (!accepts_readings(&plan->predicted) || tractor_fault(&plan->predicted, rig->tractor)) return false;
   axles_SlideOrNone slide = plan->steps.trailer;
   bool is_shortened = rig->kingpin.is_some && slide.is_some && slide.value.direction == axles_Direction_forward;
   return !is_shortened || rig->kingpin.value.distance - slide.value.inches >= LEAST_KINGPIN_INCHES;
