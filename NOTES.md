@@ -1,9 +1,10 @@
 # Notes
 
 ## Open questions
-- The kingpin ticket doesn't mention plans, but sliding the trailer's axles changes that distance. By rules 5
-  and 11, a plan has to end within the kingpin limit, and a truck that's only overlength gets a plan too.
-  So giving the distance can cost a driver a piece of cargo, or leave no plan. Is that what's wanted?
+- Should the station look for another plan when it leaves one out? It doesn't, so a permit can cost a driver the
+  plan. `12000 200 17500 52 17500 100 12000 tractor=3/19000 slider=6/8/8 piece=3000/0` is told to take off its piece.
+  With `group:3=50000 bridge=90000`, the best plan slides axle 4 into the drives' group, so none is printed. The
+  verdict is no worse, and rule 3 is taken to be about the verdict.
 
 ## Rules that must always hold
 1. No overweight run of axles is missed, even on a truck that's under its gross limit.
@@ -33,6 +34,8 @@
 - A rig may give its kingpin distance, as it was taped, with the local limit. A truck is overlength if the
   distance is greater, and fine if it's equal. That's stated in inches, apart from the excesses. The distance
   isn't compared with the spacings.
+- A plan ends within the kingpin limit, and a truck that's only overlength gets one, even if that costs a piece
+  or leaves no plan.
 - The library rejects a weight or a spacing below 1. A raised axle has to be left out, since it would
   otherwise count toward a higher bridge limit.
 - A run that breaks several limits is one excess, against the lowest. Ties go to an axle limit, then
@@ -62,7 +65,8 @@
   the other. Unless it rests on the steer axle, it's also assumed to slide up to eight 6-inch holes each
   way, though never so far that it joins the group ahead.
 - A plan is for a tractor and one trailer. Axle 1 steers, the tractor's others drive, and the rest are the
-  trailer's, however they're grouped. Nothing is guessed, and a slide may join or split groups.
+  trailer's. Nothing is guessed. The library takes them however they're grouped, and its slides may join or
+  split groups.
 - A plan's steps come in this order, and any may be left out. Each starts from the last one's weights, and
   is rounded and shared like a remedy's transfer.
   1. Take off the first so many pieces. The trailer's axles lose the sum of weight times distance, over the

@@ -187,13 +187,14 @@ the src/*_rules.stet files define their terms.
   been enough. A legal truck gets no plan.
 
 ## Where the proofs stop
-- They take the caller's tables, permit, bodies and rig as given. A kingpin distance isn't compared with the
-  spacings, so one in feet is read as inches. Any group row counts as a limit, however high, so a run
+- They take the caller's readings, tables, permit, bodies and rig as given. A kingpin distance isn't compared with the
+  spacings, so the library reads one in feet as inches. Any group row counts as a limit, however high, so a run
   that it covers isn't refused for a missing bridge row.
 - The kingpin limit is the only law on length that's checked, and only when a rig gives it. So a remedy, or a plan
   made without it, may slide the trailer's axles back until the truck is overlength.
 - Nothing here compares the lever model with a real truck, or shows that a real truck can move what
   `judge` guesses that it can.
+- They're about the library. The station may leave out a remedy or a plan that the library finds.
 - They don't show that a call returns. Arguments' ranges and arithmetic overflow are checked at run time,
   and tested with the largest numbers.
 
@@ -205,6 +206,9 @@ the src/*_rules.stet files define their terms.
   and that all 45 excesses of a nine-axle truck are printed. For plans, those two scripts check what's printed,
   which rig lines are refused, and that 30 pieces with 15 holes each way take under a second. They also check
   that an overlength truck isn't printed as legal, and exits 1.
+- The station's limits on readings. test/readings.sh gives it 4,000 drawn trucks, on both sides of each limit. It checks
+  that just those outside are refused, for their first fault, and that the station prints just those of the library's
+  predicted trucks that it would accept again. Each of those is given again, and has to be legal.
 - The federal tables. hosts/c/test_federal.c compares them with a second statement of the law, at each
   inch of span up to 200 feet for two to nine axles, and for each kind of limit by itself. Both were
   written from memory, and neither has been checked against the published text. It also draws groups that are

@@ -96,7 +96,7 @@ static bool accepts_readings(const axles_Truck *truck) {
   return true;
 }
 
-// Each `_fault` function says why a permit line is refused, or returns NULL. The library would ignore such
+// The next three functions say why a permit line is refused, or return NULL. The library would ignore such
 // a line, or apply it to axles that the officer didn't mean. None looks at weights or spacings, so the
 // lines that are accepted for a truck are accepted for its remedies too.
 static const char *count_fault(axles_LimitKind kind, int64_t count) {
