@@ -181,3 +181,19 @@ test "a rig gets no verdict from tables that would give judge none" {
     usual_rig(),
   ) fails :not_covered(_)
 }
+
+test "of several faults, the tractor is named first, and then the tables, a body and a run" {
+  truck = semi([12_000, 15_000, 15_000, 18_000, 17_000])
+  bad = [row(2, 0, 5), row(2, 0, 6)]
+  both_bad = Limits { ..federal(), group_table: bad, bridge_table: bad }
+  bridge_bad = Limits { ..both_bad, group_table: [] }
+  both_empty = Limits { ..bridge_bad, bridge_table: [] }
+  stray = Body { ..van(), lever: Lever { front: run(1, 2), rear: run(4, 5) } }
+  too_heavy = Rig { ..usual_rig(), tractor: Tractor { axle_count: 3, pounds: 42_001 } }
+
+  expect judge_with_rig(truck, both_bad, [], too_heavy) fails :tractor_too_heavy
+  expect judge_with_bodies(truck, both_bad, [], [stray]) fails :group_row_conflicts(1)
+  expect judge_with_bodies(truck, bridge_bad, [], [stray]) fails :bridge_row_conflicts(1)
+  expect judge_with_bodies(truck, both_empty, [], [stray]) fails :body_not_on_truck(0)
+  expect judge_with_bodies(truck, both_empty, [], []) fails :not_covered(Run { first: 0, last: 1 })
+}

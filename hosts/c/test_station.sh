@@ -290,3 +290,34 @@ pieces=$(for piece in $(seq 30); do echo piece=10/$((piece * 15)); done)
   run $semi $tractor slider=31/15/15 fifth=1/15/15 $pieces
   [ $status = 1 ] && grep -qx "No plan was found." "$scratch/out.txt" || fail "the longest search exits with $status"
 )
+
+# A tractor is checked even on a truck that the tables don't cover.
+expect_refusal "$(truck 10 100 9000) tractor=2/18000 kingpin=600/480" "the tables have no limit for axles 1-10"
+expect_refusal "$(truck 10 100 9000) tractor=2/18001 kingpin=600/480" '"tractor=2/18001"' "more than its axles"
+
+for arguments in "" "12000 200 -20" "12000 200 +15000" "12000 200 15000 gross=90000 52 15000"; do
+  expect_refusal "$arguments" usage:
+done
+
+padded="012000 0200 015000 052 015000 0400 018000 048 017000"
+expect_legal "$padded group:04-05=036000"
+expect_lines "$padded tractor=03/019000 slider=06/08/08" ^Plan "Plan: slide axles 4-5 back 18 in"
+
+# The library's slide would leave 2 lb on axle 5.
+expect_lines "12000 200 15000 52 15000 400 20300 48 400" "^Remedy|predicted" \
+  "Remedy: move 600 lb of cargo forward 450 in
+  predicted: 12000 200 15300 52 15300 400 20000 48 100"
+expect_lines "12000 200 15000 52 15000 400 20300 48 399" "^Remedy|found" "No slide or load shift was found."
+
+expect_plan "20500 200 12000 52 12000 2394 15000 48 15000 $tractor fifth=2/6/6" "slide the fifth wheel back 6 in" \
+  "19823 200 12338 52 12339 2400 15000 48 15000"
+expect_no_plan "20500 200 12000 52 12000 2395 15000 48 15000 $tractor fifth=2/6/6"
+
+# With the permit, the best plan would slide axle 4 into the drives' group.
+close="12000 200 17500 52 17500 100 12000 $tractor slider=6/8/8 piece=3000/0"
+expect_lines "$close" ^Plan "Plan: take off 1 piece, 3000 lb"
+expect_excess "$close group:3=50000 bridge=90000" "axles 2-3 at 35000 lb, 1000 lb over the group limit of 34000 lb"
+expect_no_plan "$close group:3=50000 bridge=90000"
+
+expect_legal "12000 200 15000 52 15000 400 16000 48 16000 $(yes axle=1 | head -n 100000)"
+expect_legal "12000 200 15000 52 15000 400 16000 48 16000 $tractor $(yes piece=1/0 | head -n 100000)"
