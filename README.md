@@ -8,7 +8,7 @@ kingpin distance too. Weights are whole pounds, and distances are whole inches.
 hosts/c/station.c is a small caller. It takes each axle's weight, with the spacings between them.
 
     stet release axles.stet --lib c -o out
-    cc -O2 -Iout hosts/c/station.c hosts/c/federal.c out/axles_rt.c out/axles_try.c out/libaxles.a -pthread -o out/station
+    cc -O2 -Iout hosts/c/*.c out/axles_rt.c out/axles_try.c out/libaxles.a -pthread -o out/station
     out/station 12000 200 15000 52 15000 400 18000 48 17000
 
 ```text
@@ -209,7 +209,7 @@ the src/*_rules.stet files define their terms.
 - The station's limits on readings. test/readings.sh gives it 4,000 drawn trucks, on both sides of each limit. It checks
   that just those outside are refused, for their first fault, and that the station prints just those of the library's
   predicted trucks that it would accept again. Each of those is given again, and has to be legal.
-- The federal tables. hosts/c/test_federal.c compares them with a second statement of the law, at each
+- The federal tables. test/c/test_federal.c compares them with a second statement of the law, at each
   inch of span up to 200 feet for two to nine axles, and for each kind of limit by itself. Both were
   written from memory, and neither has been checked against the published text. It also draws groups that are
   too heavy for the formula, and checks that only a `group` line excuses them.

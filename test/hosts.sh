@@ -1,29 +1,17 @@
 #!/bin/sh
-# Builds the library for C, and runs the C tests and the station. It starts in the package's folder.
+# Tests the station. It starts in the package's folder.
 set -eu
+. test/c/build.sh
 
-stet build --lib c axles.stet -o dist/c
-
-compile() {
-  cc -O1 -g -Wall -Wextra -Werror -fsanitize=address,undefined -fno-sanitize-recover=all -Idist/c \
-    "hosts/c/$1.c" hosts/c/federal.c dist/c/axles_rt.c dist/c/axles_try.c dist/c/libaxles.a \
-    -pthread -o "dist/$1"
-}
-
-compile test_library
-dist/test_library
-
-compile test_federal
-dist/test_federal
-
-compile station
-sh hosts/c/test_station.sh dist/station dist
+build_library dist/c
+build_program station $sanitized hosts/c/*.c
+sh hosts/c/test_station.sh $out/station $out
 
 # Prints a command, what the station says to it, and how it exits.
 weigh() {
   echo "\$ station $*"
   status=0
-  dist/station "$@" 2>&1 || status=$?
+  $out/station "$@" 2>&1 || status=$?
   echo "exit $status"
 }
 
@@ -31,7 +19,7 @@ weigh() {
   weigh 12000 200 17000 52 17000 400 17000 48 17000
   weigh 12000 200 15000 52 15000 400 18000 48 17000
   for remedy in 1 2; do
-    weigh $(dist/station 12000 200 15000 52 15000 400 18000 48 17000 | sed -n 's/.*predicted: //p' | sed -n "${remedy}p")
+    weigh $($out/station 12000 200 15000 52 15000 400 18000 48 17000 | sed -n 's/.*predicted: //p' | sed -n "${remedy}p")
   done
   weigh 18000 150 17000 54 17000
   weigh 12000 200 17000 52 17000 400 20000 48 20000 gross=90000 bridge:5=90000 bridge:2-5=74000 group=39000
@@ -136,22 +124,22 @@ weigh() {
   weigh $semi $rig $tail kingpin=462/480
   weigh $semi $rig $tail kingpin=463/480
   weigh $semi $rig $tail kingpin=492/480
-} > dist/station.txt
-diff -u hosts/c/station.expected dist/station.txt
+} > $out/station.txt
+diff -u hosts/c/station.expected $out/station.txt
 
 # The most excesses that the tables can give is one for each of the 45 runs of nine axles.
 weigh 99000 $(for axle in $(seq 2 9); do echo 99 99000; done) |
-  sed -n 's/^Excess: \(.*\) at .*/\1/p' > dist/excesses.txt
+  sed -n 's/^Excess: \(.*\) at .*/\1/p' > $out/excesses.txt
 for first in $(seq 1 9); do
   echo "axle $first"
   for last in $(seq $((first + 1)) 9); do echo "axles $first-$last"; done
-done | diff -u - dist/excesses.txt
+done | diff -u - $out/excesses.txt
 
 # A verdict that can't be written is no verdict, whether the truck is legal or not.
 for pounds in 12000 21000; do
   status=0
-  dist/station $pounds >&- 2> dist/errors.txt || status=$?
-  if [ $status != 2 ] || ! grep -q "No verdict: can't write" dist/errors.txt; then
+  $out/station $pounds >&- 2> $out/errors.txt || status=$?
+  if [ $status != 2 ] || ! grep -q "No verdict: can't write" $out/errors.txt; then
     echo "station $pounds exited with $status, though its output was lost"
     exit 1
   fi

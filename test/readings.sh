@@ -1,13 +1,9 @@
 #!/bin/sh
 # Gives the station thousands of drawn trucks. It has no sanitizers here, since they make it slow to start.
 set -eu
+. test/c/build.sh
 
-out=dist/readings
-stet build --lib c axles.stet -o $out
-
-for program in station test_readings; do
-  cc -O2 -Wall -Wextra -Werror -I$out "hosts/c/$program.c" hosts/c/federal.c $out/axles_rt.c $out/axles_try.c \
-    $out/libaxles.a -pthread -o "$out/$program"
-done
-
+build_library dist/readings
+build_program station -O2 hosts/c/*.c
+build_program test_readings -O2 test/c/test_readings.c hosts/c/federal.c
 $out/test_readings $out/station
