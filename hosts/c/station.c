@@ -4,14 +4,11 @@
 #include <stdio.h>
 #include <stdlib.h>
 #include <string.h>
+#include "acceptance.h"
 #include "axles.h"
 #include "federal.h"
 
 enum { LEGAL, ILLEGAL, NO_VERDICT };
-
-// A reading past one of these limits is a slip, which could make an illegal truck look legal. The library would
-// take it as given.
-enum { LEAST_AXLE_POUNDS = 100, MOST_SPACING_INCHES = 2400, LEAST_KINGPIN_INCHES = 100 };
 
 static const char usage[] =
   "usage: station POUNDS [INCHES POUNDS]... [LIMIT[:COUNT|:FIRST-LAST]=POUNDS]...\n"
@@ -84,91 +81,14 @@ static bool parse_figure(const char *text, int64_t *pounds) {
   return parse_number(text, pounds) && *pounds >= 1 && *pounds <= INT32_MAX;
 }
 
-static bool is_axle_weight(int64_t pounds) { return pounds >= LEAST_AXLE_POUNDS && pounds <= INT32_MAX; }
-
-static bool is_spacing(int64_t inches) { return inches >= 1 && inches <= MOST_SPACING_INCHES; }
-
-static bool accepts_readings(const axles_Truck *truck) {
-  for (size_t i = 0; i < truck->weights.size; i++) {
-    if (!is_axle_weight(truck->weights.data[i])) return false;
-    if (i < truck->spacings.size && !is_spacing(truck->spacings.data[i])) return false;
-  }
-  return true;
-}
-
-// The next three functions say why a permit line is refused, or return NULL. The library would ignore such
-// a line, or apply it to axles that the officer didn't mean. None looks at weights or spacings, so the
-// lines that are accepted for a truck are accepted for its remedies too.
-static const char *count_fault(axles_LimitKind kind, int64_t count) {
-  if (kind == axles_LimitKind_steer_axle || kind == axles_LimitKind_axle) {
-    return "A lone number is a count of axles. Name one axle as in axle:4-4, or the front one as steer:1-1.";
-  }
-  if (count == 0) return "A count of axles can't be 0.";
-  if (count == 1 && kind != axles_LimitKind_gross) return "A group or bridge limit needs two or more axles.";
-  return NULL;
-}
-
-static const char *run_fault(axles_LimitKind kind, axles_Run run, int64_t axle_count) {
-  if (run.first > run.last) return "The run is backward. Give its front axle first.";
-  if (run.first < 0) return "There's no axle 0. The front axle is 1.";
-  if (run.last >= axle_count) return "This truck doesn't have that many axles.";
-
-  switch (kind) {
-    case axles_LimitKind_steer_axle:
-      return run.last == 0 ? NULL : "A steer limit is only for the front axle, as in steer:1-1.";
-    case axles_LimitKind_axle:
-      if (run.first != run.last) return "An axle limit is for one axle. Give each its own line, as in axle:4-4.";
-      return run.first > 0 ? NULL : "The front axle has the steer limit. Name it as steer:1-1.";
-    case axles_LimitKind_gross:
-      return run.first == 0 && run.last == axle_count - 1 ? NULL : "A gross limit is only for the whole truck.";
-    default:
-      return run.first != run.last ? NULL : "A group or bridge limit needs two or more axles.";
-  }
-}
-
-static const char *scope_fault(axles_LimitKind kind, axles_Scope scope, int64_t axle_count) {
-  if (scope.kind == axles_Scope_axle_count) return count_fault(kind, scope.axle_count);
-  if (scope.kind == axles_Scope_only) return run_fault(kind, scope.only, axle_count);
-  return NULL;
-}
-
-// Asks the library about the tractor alone, so that it's refused in its turn among the other lines. Any
-// other problem is left for the verdict to report.
-static const char *library_tractor_fault(const axles_Truck *truck, axles_Tractor tractor) {
-  axles_Limits limits = federal_limits();
-  axles_Rig rig = {.tractor = tractor};
-  axles_Heap heap = {0};
-  axles_RigVerdictOrProblem answer;
-  bool is_refused = axles_try_judge_with_rig(&heap, truck, &limits, (axles_AllowanceSlice){0}, &rig, &answer) ==
-                      axles_RETURNED && answer.kind == axles_RigVerdictOrProblem_failed;
-  axles_free_heap(&heap);
-  if (!is_refused) return NULL;
-
-  switch (answer.failed.kind) {
-    case axles_Problem_tractor_too_short: return "A tractor needs two or more axles.";
-    case axles_Problem_tractor_too_long: return "The tractor leaves no axle for the trailer.";
-    case axles_Problem_tractor_too_heavy: return "The tractor weighs more than its axles do.";
-    default: return NULL;
-  }
-}
-
-static const char *tractor_fault(const axles_Truck *truck, axles_Tractor tractor) {
-  const char *fault = library_tractor_fault(truck, tractor);
-  if (fault) return fault;
-
-  // The library would take such a tractor as given, and plan to pull the group apart.
-  size_t gap = tractor.axle_count - 1;
-  bool splits_group = gap < truck->spacings.size && truck->spacings.data[gap] <= federal_limits().group_spacing;
-  return splits_group ? "The tractor's last axle is in the same group as the next one. Count its axles again." : NULL;
-}
-
 // Each `add_` function takes what follows the = of a rig line. It says why that's refused, or returns NULL.
-static const char *add_tractor(const char *text, const axles_Truck *truck, axles_Tractor *tractor) {
+static const char *add_tractor(const char *text, Submission *given) {
+  axles_Tractor *tractor = &given->rig.tractor;
   if (tractor->axle_count != 0) return "The tractor has already been given.";
   if (!read_number(&text, &tractor->axle_count) || !read_word(&text, "/") || !parse_figure(text, &tractor->pounds)) {
     return "Give AXLES/POUNDS in digits alone, with from 1 to 2147483647 pounds.";
   }
-  return tractor_fault(truck, *tractor);
+  return why_tractor_is_refused(*tractor, &given->truck, &given->limits);
 }
 
 static const char *add_slider(const char *text, axles_SliderOrNone *slider) {
@@ -197,8 +117,8 @@ static const char *add_piece(const char *text, axles_PieceList *pieces) {
 
 static const char *add_kingpin(const char *text, axles_KingpinOrNone *kingpin) {
   if (kingpin->is_some) return "The kingpin distance has already been given.";
-  if (!read_within(&text, LEAST_KINGPIN_INCHES, INT32_MAX, &kingpin->value.distance) || !read_word(&text, "/") ||
-      !read_within(&text, LEAST_KINGPIN_INCHES, INT32_MAX, &kingpin->value.limit) || *text != '\0') {
+  if (!read_number(&text, &kingpin->value.distance) || !read_word(&text, "/") ||
+      !parse_number(text, &kingpin->value.limit) || !accepts_kingpin(kingpin->value)) {
     return "Give INCHES/LIMIT in digits alone, each from 100 to 2147483647. Both are in inches, not feet.";
   }
   kingpin->is_some = true;
@@ -206,22 +126,15 @@ static const char *add_kingpin(const char *text, axles_KingpinOrNone *kingpin) {
 }
 
 // Returns false if this isn't a rig line. Otherwise it sets *fault as the `add_` functions do.
-static bool take_rig_line(const char *text, const axles_Truck *truck, axles_Rig *rig, const char **fault) {
-  if (read_word(&text, "tractor=")) *fault = add_tractor(text, truck, &rig->tractor);
+static bool take_rig_line(const char *text, Submission *given, const char **fault) {
+  axles_Rig *rig = &given->rig;
+  if (read_word(&text, "tractor=")) *fault = add_tractor(text, given);
   else if (read_word(&text, "slider=")) *fault = add_slider(text, &rig->slider);
   else if (read_word(&text, "fifth=")) *fault = add_slider(text, &rig->fifth_wheel);
   else if (read_word(&text, "piece=")) *fault = add_piece(text, &rig->pieces);
   else if (read_word(&text, "kingpin=")) *fault = add_kingpin(text, &rig->kingpin);
   else return false;
   return true;
-}
-
-// Returns whether a plan's truck would be accepted with the same tractor, and its new kingpin distance.
-static bool accepts_plan(const axles_Plan *plan, const axles_Rig *rig) {
-  if (!accepts_readings(&plan->predicted) || tractor_fault(&plan->predicted, rig->tractor)) return false;
-  axles_SlideOrNone slide = plan->steps.trailer;
-  bool is_shortened = rig->kingpin.is_some && slide.is_some && slide.value.direction == axles_Direction_forward;
-  return !is_shortened || rig->kingpin.value.distance - slide.value.inches >= LEAST_KINGPIN_INCHES;
 }
 
 static int count_lines(int argc, char **argv, const char *word) {
@@ -333,7 +246,7 @@ static void print_verdict(const axles_Verdict *verdict) {
   print_findings(verdict->total_weight, verdict->groups, verdict->excesses, false);
   bool has_remedy = false;
   for (size_t i = 0; i < verdict->remedies.size; i++) {
-    if (!accepts_readings(&verdict->remedies.data[i].predicted)) continue;
+    if (!accepts_remedy(&verdict->remedies.data[i])) continue;
     print_remedy(&verdict->remedies.data[i]);
     has_remedy = true;
   }
@@ -344,13 +257,14 @@ static bool is_legal(const axles_RigVerdict *verdict) {
   return verdict->excesses.size == 0 && !verdict->overlength.is_some;
 }
 
-static void print_rig_verdict(const axles_RigVerdict *verdict, const axles_Rig *rig) {
+static void print_rig_verdict(const axles_RigVerdict *verdict, const Submission *given) {
+  const axles_Rig *rig = &given->rig;
   print_findings(verdict->total_weight, verdict->groups, verdict->excesses, verdict->overlength.is_some);
   if (verdict->overlength.is_some) {
     printf("Kingpin: %" PRId64 " in, %" PRId64 " in over the limit of %" PRId64 " in\n",
            rig->kingpin.value.distance, verdict->overlength.value, rig->kingpin.value.limit);
   }
-  if (verdict->plan.is_some && accepts_plan(&verdict->plan.value, rig)) print_plan(&verdict->plan.value, rig->tractor);
+  if (verdict->plan.is_some && accepts_plan(&verdict->plan.value, given)) print_plan(&verdict->plan.value, rig->tractor);
   else if (!is_legal(verdict)) printf("No plan was found.\n");
 }
 
@@ -364,14 +278,13 @@ static void print_problem(const axles_Problem *problem) {
   }
 }
 
-static int judge(const axles_Truck *truck, axles_AllowanceSlice permit) {
-  axles_Limits limits = federal_limits();
+static int judge(const Submission *given) {
   axles_Heap heap = {0};
   axles_VerdictOrProblem answer;
   int outcome = NO_VERDICT;
 
   // A plain axles_judge would end the process if a reading were out of range.
-  if (axles_try_judge(&heap, truck, &limits, permit, &answer) != axles_RETURNED) {
+  if (axles_try_judge(&heap, &given->truck, &given->limits, given->permit, &answer) != axles_RETURNED) {
     fprintf(stderr, "No verdict: %s\n", axles_stopped());
   } else if (answer.kind == axles_VerdictOrProblem_failed) {
     print_problem(&answer.failed);
@@ -384,18 +297,18 @@ static int judge(const axles_Truck *truck, axles_AllowanceSlice permit) {
   return outcome;
 }
 
-static int judge_with_rig(const axles_Truck *truck, axles_AllowanceSlice permit, const axles_Rig *rig) {
-  axles_Limits limits = federal_limits();
+static int judge_with_rig(const Submission *given) {
   axles_Heap heap = {0};
   axles_RigVerdictOrProblem answer;
   int outcome = NO_VERDICT;
 
-  if (axles_try_judge_with_rig(&heap, truck, &limits, permit, rig, &answer) != axles_RETURNED) {
+  if (axles_try_judge_with_rig(&heap, &given->truck, &given->limits, given->permit, &given->rig, &answer) !=
+      axles_RETURNED) {
     fprintf(stderr, "No verdict: %s\n", axles_stopped());
   } else if (answer.kind == axles_RigVerdictOrProblem_failed) {
     print_problem(&answer.failed);  // It's not the tractor's, which has been checked.
   } else {
-    print_rig_verdict(&answer.ok, rig);
+    print_rig_verdict(&answer.ok, given);
     outcome = is_legal(&answer.ok) ? LEGAL : ILLEGAL;
   }
 
@@ -409,28 +322,29 @@ int main(int argc, char **argv) {
   int piece_count = count_lines(argc, argv, "piece=");
   axles_Allowance allowances[argc - piece_count];
   axles_Piece pieces[piece_count + 1];
-  axles_Truck truck = {.weights = {.data = weights}, .spacings = {.data = spacings}};
-  axles_AllowanceSlice permit = {.data = allowances};
-  axles_Rig rig = {.pieces = {.data = pieces}};
-  bool has_tractor = count_lines(argc, argv, "tractor=") > 0;
+  Submission given = {
+    .limits = federal_limits(),
+    .truck = {.weights = {.data = weights}, .spacings = {.data = spacings}},
+    .permit = {.data = allowances},
+    .has_rig = count_lines(argc, argv, "tractor=") > 0,
+    .rig = {.pieces = {.data = pieces}},
+  };
 
   int at = 1;
   for (; at < argc && parse_number(argv[at], &number); at++) {
-    if (at % 2 == 1) {
-      weights[truck.weights.size++] = number;
-      if (!is_axle_weight(number)) return refuse_weight(truck.weights.size, number);
-    } else {
-      spacings[truck.spacings.size++] = number;
-      if (!is_spacing(number)) return refuse_spacing(truck.spacings.size);
-    }
+    axles_IntList *readings = at % 2 == 1 ? &given.truck.weights : &given.truck.spacings;
+    readings->data[readings->size++] = number;
   }
-  if (truck.weights.size != truck.spacings.size + 1) return print_usage();
+  Fault reading = check_readings(&given.truck);
+  if (reading.kind == BAD_WEIGHT) return refuse_weight(reading.axle + 1, reading.pounds);
+  if (reading.kind == BAD_SPACING) return refuse_spacing(reading.axle + 1);
+  if (given.truck.weights.size != given.truck.spacings.size + 1) return print_usage();
 
-  int64_t axle_count = truck.weights.size;
+  int64_t axle_count = given.truck.weights.size;
   for (; at < argc; at++) {
     const char *fault;
-    if (take_rig_line(argv[at], &truck, &rig, &fault)) {
-      if (!fault && !has_tractor) fault = "A plan also needs the tractor, as in tractor=3/19000.";
+    if (take_rig_line(argv[at], &given, &fault)) {
+      if (!fault && !given.has_rig) fault = "A plan also needs the tractor, as in tractor=3/19000.";
       if (fault) return refuse_line("rig", argv[at], fault);
       continue;
     }
@@ -438,7 +352,7 @@ int main(int argc, char **argv) {
     axles_Allowance line;
     const char *text = argv[at];
     if (!read_limit(&text, &line)) return print_usage();
-    fault = scope_fault(line.kind, line.scope, axle_count);
+    fault = why_scope_is_refused(line.kind, line.scope, axle_count);
     if (fault) return refuse_line("permit", argv[at], fault);
     if (!parse_figure(text, &line.pounds)) {
       return refuse_line("permit", argv[at], "The figure has to be from 1 to 2147483647 pounds, in digits alone.");
@@ -446,10 +360,10 @@ int main(int argc, char **argv) {
 
     // A line for more axles than the truck has does nothing, and its count may be too large for the library.
     if (line.scope.kind == axles_Scope_axle_count && line.scope.axle_count > axle_count) continue;
-    allowances[permit.size++] = line;
+    allowances[given.permit.size++] = line;
   }
 
-  int outcome = has_tractor ? judge_with_rig(&truck, permit, &rig) : judge(&truck, permit);
+  int outcome = given.has_rig ? judge_with_rig(&given) : judge(&given);
   if (fflush(stdout) != 0 || ferror(stdout)) {
     perror("No verdict: can't write it");
     return NO_VERDICT;
