@@ -4,7 +4,7 @@ static bool is_axle_weight(int64_t pounds) { return pounds >= LEAST_AXLE_POUNDS 
 
 static bool is_spacing(int64_t inches) { return inches >= 1 && inches <= MOST_SPACING_INCHES; }
 
-static bool is_kingpin_length(int64_t inches) { return inches >= LEAST_KINGPIN_INCHES && inches <= INT32_MAX; }
+bool is_kingpin_length(int64_t inches) { return inches >= LEAST_KINGPIN_INCHES && inches <= INT32_MAX; }
 
 Fault check_readings(const axles_Truck *truck) {
   for (size_t axle = 0; axle < truck->weights.size; axle++) {
@@ -15,10 +15,6 @@ Fault check_readings(const axles_Truck *truck) {
     }
   }
   return (Fault){.kind = NO_FAULT};
-}
-
-bool accepts_kingpin(axles_Kingpin kingpin) {
-  return is_kingpin_length(kingpin.distance) && is_kingpin_length(kingpin.limit);
 }
 
 static const char *why_count_is_refused(axles_LimitKind kind, int64_t count) {
@@ -74,15 +70,14 @@ const char *why_tractor_is_refused(axles_Tractor tractor, const axles_Truck *tru
 bool accepts_remedy(const axles_Remedy *remedy) { return check_readings(&remedy->predicted).kind == NO_FAULT; }
 
 // Returns the kingpin distance that would be taped after any slide of the trailer's axles.
-static axles_Kingpin tape_again(axles_Kingpin kingpin, axles_SlideOrNone slide) {
-  if (!slide.is_some) return kingpin;
-  kingpin.distance += slide.value.direction == axles_Direction_back ? slide.value.inches : -slide.value.inches;
-  return kingpin;
+static int64_t distance_after(axles_Kingpin kingpin, axles_SlideOrNone slide) {
+  if (!slide.is_some) return kingpin.distance;
+  return kingpin.distance + (slide.value.direction == axles_Direction_back ? slide.value.inches : -slide.value.inches);
 }
 
 bool accepts_plan(const axles_Plan *plan, const Submission *given) {
   axles_KingpinOrNone kingpin = given->rig.kingpin;
   return check_readings(&plan->predicted).kind == NO_FAULT &&
          !why_tractor_is_refused(given->rig.tractor, &plan->predicted, &given->limits) &&
-         (!kingpin.is_some || accepts_kingpin(tape_again(kingpin.value, plan->steps.trailer)));
+         (!kingpin.is_some || is_kingpin_length(distance_after(kingpin.value, plan->steps.trailer)));
 }

@@ -12,7 +12,10 @@ enum { LEAST_AXLE_POUNDS = 100, MOST_SPACING_INCHES = 2400, LEAST_KINGPIN_INCHES
 typedef struct {
   axles_Limits limits;
   axles_Truck truck;
-  axles_AllowanceSlice permit;
+  struct {
+    axles_Allowance *data;
+    size_t size;
+  } permit;
   bool has_rig;
   axles_Rig rig;
 } Submission;
@@ -28,7 +31,8 @@ typedef struct {
 // Returns the first bad weight or spacing from the front. The readings may end with either.
 Fault check_readings(const axles_Truck *truck);
 
-bool accepts_kingpin(axles_Kingpin kingpin);
+// Returns whether this may be a kingpin distance, or the limit on one.
+bool is_kingpin_length(int64_t inches);
 
 // Each of these says why a line is refused, or returns NULL.
 const char *why_scope_is_refused(axles_LimitKind kind, axles_Scope scope, int64_t axle_count);
