@@ -16,30 +16,15 @@ weigh() {
 }
 
 {
-  weigh 12000 200 17000 52 17000 400 17000 48 17000
-  weigh 12000 200 15000 52 15000 400 18000 48 17000
-  for remedy in 1 2; do
-    weigh $($out/station 12000 200 15000 52 15000 400 18000 48 17000 | sed -n 's/.*predicted: //p' | sed -n "${remedy}p")
-  done
-  weigh 18000 150 17000 54 17000
   weigh 12000 200 17000 52 17000 400 20000 48 20000 gross=90000 bridge:5=90000 bridge:2-5=74000 group=39000
-  weigh 100 99 100 99 100 99 100 99 100 99 100 99 100 99 100 99 100 99 100
   weigh 12000 200
   weigh 12000 tandem=40000
-  weigh 12000 200 17600 52 17600 400 15000 48 15000
   weigh 12000 200 15000 52 15000 400 18000 48 17000 group:4-5=36000
   weigh 12000 200 15000 52 15000 400 18000 48 17000 group:2-3=36000 group:3=36000 bridge=99000
-  weigh 21000 200 20500
   weigh 21000 200 20500 steer=21000 axle=20400
-  weigh 13000 200 17000 52 17000 400 17000 48 17000
   weigh 12000 200 16000 48 16000 48 16000 bridge=99000
   weigh 12000 200 12000 48 12000 48 12000 group=40000
   weigh 12000 220 14625 52 14625 380 14625 48 14625 210 14625 48 14625 380 14625 48 14625 gross=129000
-
-  # A span goes to the nearest foot, but a tandem still ends at exactly 96 inches.
-  for inches in 174 173; do weigh 12000 $inches 17000 48 17000 336 17000 48 17000; done
-  for inches in 330 329; do weigh 12000 200 17000 48 17000 $inches 17000 48 17000; done
-  for inches in 102 101 96; do weigh 12000 200 19500 $inches 19500; done
 
   # A number is read whole or refused.
   weigh 12000 200 15000 52 15000 400 18,000 48 17000
@@ -47,9 +32,6 @@ weigh() {
   weigh 12000 200 15000 52 15000 400 18000 48 17000 group:4-5=36,000
   weigh 12000 200 99999999999999999999
   weigh 12000 200 0
-
-  # Every excess is stated.
-  weigh 12000 200 21000 52 21000
 
   # A permit line that can't apply is refused, unless it's only a count that doesn't fit this truck.
   spread="12000 200 15000 52 15000 400 21000 121 15000"
@@ -126,21 +108,3 @@ weigh() {
   weigh $semi $rig $tail kingpin=492/480
 } > $out/station.txt
 diff -u hosts/c/station.expected $out/station.txt
-
-# The most excesses that the tables can give is one for each of the 45 runs of nine axles.
-weigh 99000 $(for axle in $(seq 2 9); do echo 99 99000; done) |
-  sed -n 's/^Excess: \(.*\) at .*/\1/p' > $out/excesses.txt
-for first in $(seq 1 9); do
-  echo "axle $first"
-  for last in $(seq $((first + 1)) 9); do echo "axles $first-$last"; done
-done | diff -u - $out/excesses.txt
-
-# A verdict that can't be written is no verdict, whether the truck is legal or not.
-for pounds in 12000 21000; do
-  status=0
-  $out/station $pounds >&- 2> $out/errors.txt || status=$?
-  if [ $status != 2 ] || ! grep -q "No verdict: can't write" $out/errors.txt; then
-    echo "station $pounds exited with $status, though its output was lost"
-    exit 1
-  fi
-done

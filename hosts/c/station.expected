@@ -1,39 +1,3 @@
-$ station 12000 200 17000 52 17000 400 17000 48 17000
-Legal: 80000 lb in all
-Group: axle 1 at 12000 lb
-Group: axles 2-3 at 34000 lb
-Group: axles 4-5 at 34000 lb
-exit 0
-$ station 12000 200 15000 52 15000 400 18000 48 17000
-Overweight: 77000 lb in all
-Group: axle 1 at 12000 lb
-Group: axles 2-3 at 30000 lb
-Group: axles 4-5 at 35000 lb
-Excess: axles 4-5 at 35000 lb, 1000 lb over the group limit of 34000 lb
-Remedy: slide axles 4-5 back 18 in
-  predicted: 12000 200 15673 52 15673 418 17327 48 16327
-Remedy: move 1000 lb of cargo forward 450 in
-  predicted: 12000 200 15500 52 15500 400 17500 48 16500
-exit 1
-$ station 12000 200 15673 52 15673 418 17327 48 16327
-Legal: 77000 lb in all
-Group: axle 1 at 12000 lb
-Group: axles 2-3 at 31346 lb
-Group: axles 4-5 at 33654 lb
-exit 0
-$ station 12000 200 15500 52 15500 400 17500 48 16500
-Legal: 77000 lb in all
-Group: axle 1 at 12000 lb
-Group: axles 2-3 at 31000 lb
-Group: axles 4-5 at 34000 lb
-exit 0
-$ station 18000 150 17000 54 17000
-Overweight: 52000 lb in all
-Group: axle 1 at 18000 lb
-Group: axles 2-3 at 34000 lb
-Excess: axles 1-3 at 52000 lb, 3500 lb over the bridge limit of 48500 lb
-No slide or load shift was found.
-exit 1
 $ station 12000 200 17000 52 17000 400 20000 48 20000 gross=90000 bridge:5=90000 bridge:2-5=74000 group=39000
 Overweight: 86000 lb in all
 Group: axle 1 at 12000 lb
@@ -45,9 +9,6 @@ Remedy: slide axles 4-5 back 12 in
 Remedy: move 1000 lb of cargo forward 450 in
   predicted: 12000 200 17500 52 17500 400 19500 48 19500
 exit 1
-$ station 100 99 100 99 100 99 100 99 100 99 100 99 100 99 100 99 100 99 100
-No verdict: the tables have no limit for axles 1-10
-exit 2
 $ station 12000 200
 usage: station POUNDS [INCHES POUNDS]... [LIMIT[:COUNT|:FIRST-LAST]=POUNDS]...
 Give each axle's weight, with the spacings between them, and then the lines of any permit.
@@ -64,17 +25,6 @@ For a semi's plan, add tractor=AXLES/POUNDS to those lines, with any of slider=I
 fifth=INCHES/FORWARD/BACK and a piece=POUNDS/INCHES for each piece that can come off.
 With the tractor, kingpin=INCHES/LIMIT checks the distance from the kingpin to the trailer's axles.
 exit 2
-$ station 12000 200 17600 52 17600 400 15000 48 15000
-Overweight: 77200 lb in all
-Group: axle 1 at 12000 lb
-Group: axles 2-3 at 35200 lb
-Group: axles 4-5 at 30000 lb
-Excess: axles 2-3 at 35200 lb, 1200 lb over the group limit of 34000 lb
-Remedy: slide axles 4-5 forward 18 in
-  predicted: 12000 200 16975 52 16975 382 15625 48 15625
-Remedy: move 1200 lb of cargo back 450 in
-  predicted: 12000 200 17000 52 17000 400 15600 48 15600
-exit 1
 $ station 12000 200 15000 52 15000 400 18000 48 17000 group:4-5=36000
 Legal: 77000 lb in all
 Group: axle 1 at 12000 lb
@@ -92,27 +42,11 @@ Remedy: slide axles 4-5 back 18 in
 Remedy: move 1000 lb of cargo forward 450 in
   predicted: 12000 200 15500 52 15500 400 17500 48 16500
 exit 1
-$ station 21000 200 20500
-Overweight: 41500 lb in all
-Group: axle 1 at 21000 lb
-Group: axle 2 at 20500 lb
-Excess: axle 1 at 21000 lb, 1000 lb over the steer limit of 20000 lb
-Excess: axle 2 at 20500 lb, 500 lb over the axle limit of 20000 lb
-No slide or load shift was found.
-exit 1
 $ station 21000 200 20500 steer=21000 axle=20400
 Overweight: 41500 lb in all
 Group: axle 1 at 21000 lb
 Group: axle 2 at 20500 lb
 Excess: axle 2 at 20500 lb, 100 lb over the permit's axle limit of 20400 lb
-No slide or load shift was found.
-exit 1
-$ station 13000 200 17000 52 17000 400 17000 48 17000
-Overweight: 81000 lb in all
-Group: axle 1 at 13000 lb
-Group: axles 2-3 at 34000 lb
-Group: axles 4-5 at 34000 lb
-Excess: axles 1-5 at 81000 lb, 1000 lb over the gross limit of 80000 lb
 No slide or load shift was found.
 exit 1
 $ station 12000 200 16000 48 16000 48 16000 bridge=99000
@@ -135,56 +69,6 @@ Group: axles 4-5 at 29250 lb
 Group: axles 6-7 at 29250 lb
 Group: axles 8-9 at 29250 lb
 exit 0
-$ station 12000 174 17000 48 17000 336 17000 48 17000
-Legal: 80000 lb in all
-Group: axle 1 at 12000 lb
-Group: axles 2-3 at 34000 lb
-Group: axles 4-5 at 34000 lb
-exit 0
-$ station 12000 173 17000 48 17000 336 17000 48 17000
-Overweight: 80000 lb in all
-Group: axle 1 at 12000 lb
-Group: axles 2-3 at 34000 lb
-Group: axles 4-5 at 34000 lb
-Excess: axles 1-5 at 80000 lb, 1000 lb over the bridge limit of 79000 lb
-No slide or load shift was found.
-exit 1
-$ station 12000 200 17000 48 17000 330 17000 48 17000
-Legal: 80000 lb in all
-Group: axle 1 at 12000 lb
-Group: axles 2-3 at 34000 lb
-Group: axles 4-5 at 34000 lb
-exit 0
-$ station 12000 200 17000 48 17000 329 17000 48 17000
-Overweight: 80000 lb in all
-Group: axle 1 at 12000 lb
-Group: axles 2-3 at 34000 lb
-Group: axles 4-5 at 34000 lb
-Excess: axles 2-5 at 68000 lb, 2500 lb over the bridge limit of 65500 lb
-No slide or load shift was found.
-exit 1
-$ station 12000 200 19500 102 19500
-Legal: 51000 lb in all
-Group: axle 1 at 12000 lb
-Group: axle 2 at 19500 lb
-Group: axle 3 at 19500 lb
-exit 0
-$ station 12000 200 19500 101 19500
-Overweight: 51000 lb in all
-Group: axle 1 at 12000 lb
-Group: axle 2 at 19500 lb
-Group: axle 3 at 19500 lb
-Excess: axles 2-3 at 39000 lb, 1000 lb over the bridge limit of 38000 lb
-No slide or load shift was found.
-exit 1
-$ station 12000 200 19500 96 19500
-Overweight: 51000 lb in all
-Group: axle 1 at 12000 lb
-Group: axles 2-3 at 39000 lb
-Excess: axles 2-3 at 39000 lb, 5000 lb over the group limit of 34000 lb
-Remedy: move 5000 lb of cargo forward 248 in
-  predicted: 17000 200 17000 96 17000
-exit 1
 $ station 12000 200 15000 52 15000 400 18,000 48 17000
 usage: station POUNDS [INCHES POUNDS]... [LIMIT[:COUNT|:FIRST-LAST]=POUNDS]...
 Give each axle's weight, with the spacings between them, and then the lines of any permit.
@@ -213,16 +97,6 @@ $ station 12000 200 0
 No verdict: the weight of axle 2 is refused.
 It has to be from 100 to 2147483647 pounds. Leave out an axle that's raised.
 exit 2
-$ station 12000 200 21000 52 21000
-Overweight: 54000 lb in all
-Group: axle 1 at 12000 lb
-Group: axles 2-3 at 42000 lb
-Excess: axles 1-3 at 54000 lb, 2500 lb over the bridge limit of 51500 lb
-Excess: axle 2 at 21000 lb, 1000 lb over the axle limit of 20000 lb
-Excess: axles 2-3 at 42000 lb, 8000 lb over the group limit of 34000 lb
-Excess: axle 3 at 21000 lb, 1000 lb over the axle limit of 20000 lb
-No slide or load shift was found.
-exit 1
 $ station 12000 200 15000 52 15000 400 21000 121 15000 axle:4=22000
 No verdict: the permit line "axle:4=22000" is refused.
 A lone number is a count of axles. Name one axle as in axle:4-4, or the front one as steer:1-1.

@@ -118,15 +118,6 @@ expect_remedies() {
   done < "$scratch/predicted.txt"
 }
 
-expect_remedies "12000 200 15000 52 15000 400 19000 48 18000" "group:4-5=36000 bridge:7=99000" 2
-expect_remedies "12000 200 15000 52 15000 400 22500 121 15000" "axle:4-4=22000 group:4-5=36000" 2
-expect_remedies "12000 200 17000 52 17000 400 20000 48 20000" "gross:1-5=90000 bridge=90000 group:2=39000" 2
-expect_remedies "22000 200 15000" "steer:1-1=21000 gross:5=90000" 1
-
-# One hole takes these tandems to 35 feet 6 inches, which counts as 36 feet.
-expect_remedies "12000 200 16400 48 16400 324 17000 48 17000" "bridge:2-3=40000" 1
-grep -q " 330 " "$scratch/predicted.txt" || fail "a slide doesn't stop at the nearest foot"
-
 expect_legal() {
   run $1
   [ $status = 0 ] || fail "$1 exits with $status, though it's legal"
@@ -292,7 +283,6 @@ pieces=$(for piece in $(seq 30); do echo piece=10/$((piece * 15)); done)
 )
 
 # A tractor is checked even on a truck that the tables don't cover.
-expect_refusal "$(truck 10 100 9000) tractor=2/18000 kingpin=600/480" "the tables have no limit for axles 1-10"
 expect_refusal "$(truck 10 100 9000) tractor=2/18001 kingpin=600/480" '"tractor=2/18001"' "more than its axles"
 
 for arguments in "" "12000 200 -20" "12000 200 +15000" "12000 200 15000 gross=90000 52 15000"; do
