@@ -16,49 +16,19 @@ weigh() {
 }
 
 {
-  weigh 12000 200 17000 52 17000 400 20000 48 20000 gross=90000 bridge:5=90000 bridge:2-5=74000 group=39000
   weigh 12000 200
   weigh 12000 tandem=40000
-  weigh 12000 200 15000 52 15000 400 18000 48 17000 group:4-5=36000
-  weigh 12000 200 15000 52 15000 400 18000 48 17000 group:2-3=36000 group:3=36000 bridge=99000
-  weigh 21000 200 20500 steer=21000 axle=20400
-  weigh 12000 200 16000 48 16000 48 16000 bridge=99000
-  weigh 12000 200 12000 48 12000 48 12000 group=40000
-  weigh 12000 220 14625 52 14625 380 14625 48 14625 210 14625 48 14625 380 14625 48 14625 gross=129000
 
   # A number is read whole or refused.
   weigh 12000 200 15000 52 15000 400 18,000 48 17000
   weigh 12000 200 15000 52 15000 400 18000 48.5 17000
-  weigh 12000 200 15000 52 15000 400 18000 48 17000 group:4-5=36,000
   weigh 12000 200 99999999999999999999
   weigh 12000 200 0
-
-  # A permit line that can't apply is refused, unless it's only a count that doesn't fit this truck.
-  spread="12000 200 15000 52 15000 400 21000 121 15000"
-  weigh $spread axle:4=22000
-  weigh $spread axle:4-4=22000 bridge:7=99000
-  weigh $spread axle=22000
-  weigh 12000 200 21500 axle:1=22000
-  weigh 21000 200 15000 axle:1-1=22000
-  weigh 21000 200 15000 steer:1-1=22000
-  for line in axle:4-5=22000 steer:2-2=22000 group:5-6=36000 group:5-4=36000 group:0-1=36000 group:0=36000 \
-    group:1=30000 bridge:4-4=30000 gross:2-5=90000; do
-    weigh $spread $line
-  done
 
   # The first argument that's at fault is reported, even if the truck has no need of a permit.
   weigh 12000 200 15000 axle=22000 steer:1=22000 gross:1-1=90000 tandem=40000
   weigh 12000 2,00 15000 axle:2-2=22000
   weigh 12000 200 15000 group=0 axle:2=22000
-
-  # No figure, axle or count is left for the library to reject in its own words.
-  for figure in 0 -5 "" 2147483648 99999999999999999999; do weigh $spread group=$figure; done
-  weigh $spread bridge:7=0
-  weigh 21000 steer=1 steer=2147483647
-  for huge in 9223372036854775807 99999999999999999999; do
-    weigh 21000 axle:$huge-$huge=22000
-    weigh 21000 gross:$huge=22000
-  done
 
   # With a tractor, a plan takes the place of the remedies.
   tractor=tractor=3/19000

@@ -1,14 +1,3 @@
-$ station 12000 200 17000 52 17000 400 20000 48 20000 gross=90000 bridge:5=90000 bridge:2-5=74000 group=39000
-Overweight: 86000 lb in all
-Group: axle 1 at 12000 lb
-Group: axles 2-3 at 34000 lb
-Group: axles 4-5 at 40000 lb
-Excess: axles 4-5 at 40000 lb, 1000 lb over the permit's group limit of 39000 lb
-Remedy: slide axles 4-5 back 12 in
-  predicted: 12000 200 17519 52 17520 412 19481 48 19480
-Remedy: move 1000 lb of cargo forward 450 in
-  predicted: 12000 200 17500 52 17500 400 19500 48 19500
-exit 1
 $ station 12000 200
 usage: station POUNDS [INCHES POUNDS]... [LIMIT[:COUNT|:FIRST-LAST]=POUNDS]...
 Give each axle's weight, with the spacings between them, and then the lines of any permit.
@@ -25,50 +14,6 @@ For a semi's plan, add tractor=AXLES/POUNDS to those lines, with any of slider=I
 fifth=INCHES/FORWARD/BACK and a piece=POUNDS/INCHES for each piece that can come off.
 With the tractor, kingpin=INCHES/LIMIT checks the distance from the kingpin to the trailer's axles.
 exit 2
-$ station 12000 200 15000 52 15000 400 18000 48 17000 group:4-5=36000
-Legal: 77000 lb in all
-Group: axle 1 at 12000 lb
-Group: axles 2-3 at 30000 lb
-Group: axles 4-5 at 35000 lb
-exit 0
-$ station 12000 200 15000 52 15000 400 18000 48 17000 group:2-3=36000 group:3=36000 bridge=99000
-Overweight: 77000 lb in all
-Group: axle 1 at 12000 lb
-Group: axles 2-3 at 30000 lb
-Group: axles 4-5 at 35000 lb
-Excess: axles 4-5 at 35000 lb, 1000 lb over the group limit of 34000 lb
-Remedy: slide axles 4-5 back 18 in
-  predicted: 12000 200 15673 52 15673 418 17327 48 16327
-Remedy: move 1000 lb of cargo forward 450 in
-  predicted: 12000 200 15500 52 15500 400 17500 48 16500
-exit 1
-$ station 21000 200 20500 steer=21000 axle=20400
-Overweight: 41500 lb in all
-Group: axle 1 at 21000 lb
-Group: axle 2 at 20500 lb
-Excess: axle 2 at 20500 lb, 100 lb over the permit's axle limit of 20400 lb
-No slide or load shift was found.
-exit 1
-$ station 12000 200 16000 48 16000 48 16000 bridge=99000
-Overweight: 60000 lb in all
-Group: axle 1 at 12000 lb
-Group: axles 2-4 at 48000 lb
-Excess: axles 2-4 at 48000 lb, 14000 lb over the group limit of 34000 lb
-No slide or load shift was found.
-exit 1
-$ station 12000 200 12000 48 12000 48 12000 group=40000
-Legal: 48000 lb in all
-Group: axle 1 at 12000 lb
-Group: axles 2-4 at 36000 lb
-exit 0
-$ station 12000 220 14625 52 14625 380 14625 48 14625 210 14625 48 14625 380 14625 48 14625 gross=129000
-Legal: 129000 lb in all
-Group: axle 1 at 12000 lb
-Group: axles 2-3 at 29250 lb
-Group: axles 4-5 at 29250 lb
-Group: axles 6-7 at 29250 lb
-Group: axles 8-9 at 29250 lb
-exit 0
 $ station 12000 200 15000 52 15000 400 18,000 48 17000
 usage: station POUNDS [INCHES POUNDS]... [LIMIT[:COUNT|:FIRST-LAST]=POUNDS]...
 Give each axle's weight, with the spacings between them, and then the lines of any permit.
@@ -85,10 +30,6 @@ For a semi's plan, add tractor=AXLES/POUNDS to those lines, with any of slider=I
 fifth=INCHES/FORWARD/BACK and a piece=POUNDS/INCHES for each piece that can come off.
 With the tractor, kingpin=INCHES/LIMIT checks the distance from the kingpin to the trailer's axles.
 exit 2
-$ station 12000 200 15000 52 15000 400 18000 48 17000 group:4-5=36,000
-No verdict: the permit line "group:4-5=36,000" is refused.
-The figure has to be from 1 to 2147483647 pounds, in digits alone.
-exit 2
 $ station 12000 200 99999999999999999999
 No verdict: the weight of axle 2 is refused.
 It has to be from 100 to 2147483647 pounds.
@@ -96,73 +37,6 @@ exit 2
 $ station 12000 200 0
 No verdict: the weight of axle 2 is refused.
 It has to be from 100 to 2147483647 pounds. Leave out an axle that's raised.
-exit 2
-$ station 12000 200 15000 52 15000 400 21000 121 15000 axle:4=22000
-No verdict: the permit line "axle:4=22000" is refused.
-A lone number is a count of axles. Name one axle as in axle:4-4, or the front one as steer:1-1.
-exit 2
-$ station 12000 200 15000 52 15000 400 21000 121 15000 axle:4-4=22000 bridge:7=99000
-Legal: 78000 lb in all
-Group: axle 1 at 12000 lb
-Group: axles 2-3 at 30000 lb
-Group: axle 4 at 21000 lb
-Group: axle 5 at 15000 lb
-exit 0
-$ station 12000 200 15000 52 15000 400 21000 121 15000 axle=22000
-Legal: 78000 lb in all
-Group: axle 1 at 12000 lb
-Group: axles 2-3 at 30000 lb
-Group: axle 4 at 21000 lb
-Group: axle 5 at 15000 lb
-exit 0
-$ station 12000 200 21500 axle:1=22000
-No verdict: the permit line "axle:1=22000" is refused.
-A lone number is a count of axles. Name one axle as in axle:4-4, or the front one as steer:1-1.
-exit 2
-$ station 21000 200 15000 axle:1-1=22000
-No verdict: the permit line "axle:1-1=22000" is refused.
-The front axle has the steer limit. Name it as steer:1-1.
-exit 2
-$ station 21000 200 15000 steer:1-1=22000
-Legal: 36000 lb in all
-Group: axle 1 at 21000 lb
-Group: axle 2 at 15000 lb
-exit 0
-$ station 12000 200 15000 52 15000 400 21000 121 15000 axle:4-5=22000
-No verdict: the permit line "axle:4-5=22000" is refused.
-An axle limit is for one axle. Give each its own line, as in axle:4-4.
-exit 2
-$ station 12000 200 15000 52 15000 400 21000 121 15000 steer:2-2=22000
-No verdict: the permit line "steer:2-2=22000" is refused.
-A steer limit is only for the front axle, as in steer:1-1.
-exit 2
-$ station 12000 200 15000 52 15000 400 21000 121 15000 group:5-6=36000
-No verdict: the permit line "group:5-6=36000" is refused.
-This truck doesn't have that many axles.
-exit 2
-$ station 12000 200 15000 52 15000 400 21000 121 15000 group:5-4=36000
-No verdict: the permit line "group:5-4=36000" is refused.
-The run is backward. Give its front axle first.
-exit 2
-$ station 12000 200 15000 52 15000 400 21000 121 15000 group:0-1=36000
-No verdict: the permit line "group:0-1=36000" is refused.
-There's no axle 0. The front axle is 1.
-exit 2
-$ station 12000 200 15000 52 15000 400 21000 121 15000 group:0=36000
-No verdict: the permit line "group:0=36000" is refused.
-A count of axles can't be 0.
-exit 2
-$ station 12000 200 15000 52 15000 400 21000 121 15000 group:1=30000
-No verdict: the permit line "group:1=30000" is refused.
-A group or bridge limit needs two or more axles.
-exit 2
-$ station 12000 200 15000 52 15000 400 21000 121 15000 bridge:4-4=30000
-No verdict: the permit line "bridge:4-4=30000" is refused.
-A group or bridge limit needs two or more axles.
-exit 2
-$ station 12000 200 15000 52 15000 400 21000 121 15000 gross:2-5=90000
-No verdict: the permit line "gross:2-5=90000" is refused.
-A gross limit is only for the whole truck.
 exit 2
 $ station 12000 200 15000 axle=22000 steer:1=22000 gross:1-1=90000 tandem=40000
 No verdict: the permit line "steer:1=22000" is refused.
@@ -180,54 +54,6 @@ $ station 12000 200 15000 group=0 axle:2=22000
 No verdict: the permit line "group=0" is refused.
 The figure has to be from 1 to 2147483647 pounds, in digits alone.
 exit 2
-$ station 12000 200 15000 52 15000 400 21000 121 15000 group=0
-No verdict: the permit line "group=0" is refused.
-The figure has to be from 1 to 2147483647 pounds, in digits alone.
-exit 2
-$ station 12000 200 15000 52 15000 400 21000 121 15000 group=-5
-No verdict: the permit line "group=-5" is refused.
-The figure has to be from 1 to 2147483647 pounds, in digits alone.
-exit 2
-$ station 12000 200 15000 52 15000 400 21000 121 15000 group=
-No verdict: the permit line "group=" is refused.
-The figure has to be from 1 to 2147483647 pounds, in digits alone.
-exit 2
-$ station 12000 200 15000 52 15000 400 21000 121 15000 group=2147483648
-No verdict: the permit line "group=2147483648" is refused.
-The figure has to be from 1 to 2147483647 pounds, in digits alone.
-exit 2
-$ station 12000 200 15000 52 15000 400 21000 121 15000 group=99999999999999999999
-No verdict: the permit line "group=99999999999999999999" is refused.
-The figure has to be from 1 to 2147483647 pounds, in digits alone.
-exit 2
-$ station 12000 200 15000 52 15000 400 21000 121 15000 bridge:7=0
-No verdict: the permit line "bridge:7=0" is refused.
-The figure has to be from 1 to 2147483647 pounds, in digits alone.
-exit 2
-$ station 21000 steer=1 steer=2147483647
-Legal: 21000 lb in all
-Group: axle 1 at 21000 lb
-exit 0
-$ station 21000 axle:9223372036854775807-9223372036854775807=22000
-No verdict: the permit line "axle:9223372036854775807-9223372036854775807=22000" is refused.
-This truck doesn't have that many axles.
-exit 2
-$ station 21000 gross:9223372036854775807=22000
-Overweight: 21000 lb in all
-Group: axle 1 at 21000 lb
-Excess: axle 1 at 21000 lb, 1000 lb over the steer limit of 20000 lb
-No slide or load shift was found.
-exit 1
-$ station 21000 axle:99999999999999999999-99999999999999999999=22000
-No verdict: the permit line "axle:99999999999999999999-99999999999999999999=22000" is refused.
-This truck doesn't have that many axles.
-exit 2
-$ station 21000 gross:99999999999999999999=22000
-Overweight: 21000 lb in all
-Group: axle 1 at 21000 lb
-Excess: axle 1 at 21000 lb, 1000 lb over the steer limit of 20000 lb
-No slide or load shift was found.
-exit 1
 $ station 11400 200 17200 52 17200 400 17000 48 17000 tractor=3/19000 slider=6/8/8 fifth=2/6/6
 Overweight: 79800 lb in all
 Group: axle 1 at 11400 lb

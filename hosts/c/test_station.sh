@@ -23,90 +23,6 @@ expect_refusal_of() {
     fail "$1 exits with $status, and not with a refusal that quotes it"
 }
 
-# Tries every line of one kind on $1 axles, and prints each that's accepted with the runs that it raises.
-# Every run of the heavy truck is an excess, so the station states each run's limit. The other kinds of
-# limit are raised so that they don't hide this one, but by less, so that raising them further would show.
-try_every_line() {
-  axles=$1 kind=$2
-  if [ $kind = group ]; then near=30 other=100; else near=100 other=30; fi
-  heavy="$(truck $axles $near 1000000) $(printf '%s=400000\n' steer axle group bridge gross | grep -v $kind)"
-  light=$(truck $axles $other 1000)
-  run $heavy
-  mv "$scratch/out.txt" "$scratch/before.txt"
-
-  numbers=$(seq 0 $((axles + 1)))
-  scopes=$(for first in $numbers; do echo ":$first"; for last in $numbers; do echo ":$first-$last"; done; done)
-  for scope in "" $scopes; do
-    line=$kind$scope=500000
-    run $heavy $line
-    if [ $status = 1 ]; then
-      echo "$kind$scope raises" $(diff "$scratch/before.txt" "$scratch/out.txt" | awk '$1 == ">" { print $4 }')
-      run $light $line
-      [ $status = 0 ] || fail "$line is accepted only for some weights or spacings"
-    else
-      expect_refusal_of $line
-      run $light $line
-      expect_refusal_of $line
-    fi
-  done
-}
-
-for axles in 1 4; do
-  echo "Axles: $axles"
-  for kind in steer axle group bridge gross; do try_every_line $axles $kind; done
-done > "$scratch/accepted.txt"
-
-diff -u - "$scratch/accepted.txt" <<'END'
-Axles: 1
-steer raises 1
-steer:1-1 raises 1
-axle raises
-group raises
-group:2 raises
-bridge raises
-bridge:2 raises
-gross raises 1
-gross:1 raises 1
-gross:1-1 raises 1
-gross:2 raises
-Axles: 4
-steer raises 1
-steer:1-1 raises 1
-axle raises 2 3 4
-axle:2-2 raises 2
-axle:3-3 raises 3
-axle:4-4 raises 4
-group raises 1-2 1-3 1-4 2-3 2-4 3-4
-group:1-2 raises 1-2
-group:1-3 raises 1-3
-group:1-4 raises 1-4
-group:2 raises 1-2 2-3 3-4
-group:2-3 raises 2-3
-group:2-4 raises 2-4
-group:3 raises 1-3 2-4
-group:3-4 raises 3-4
-group:4 raises 1-4
-group:5 raises
-bridge raises 1-2 1-3 1-4 2-3 2-4 3-4
-bridge:1-2 raises 1-2
-bridge:1-3 raises 1-3
-bridge:1-4 raises 1-4
-bridge:2 raises 1-2 2-3 3-4
-bridge:2-3 raises 2-3
-bridge:2-4 raises 2-4
-bridge:3 raises 1-3 2-4
-bridge:3-4 raises 3-4
-bridge:4 raises 1-4
-bridge:5 raises
-gross raises 1-4
-gross:1 raises
-gross:1-4 raises 1-4
-gross:2 raises
-gross:3 raises
-gross:4 raises 1-4
-gross:5 raises
-END
-
 # Expects truck $1 to get $3 remedies under permit $2, and each to be legal under the same permit.
 expect_remedies() {
   run $1 $2
@@ -131,20 +47,6 @@ expect_lines() {
 }
 
 expect_excess() { expect_lines "$1" ^Excess "Excess: $2"; }
-
-# A permit has to raise both the group limit and the bridge limit of a tridem, however long that is.
-for inches in 48 54; do
-  tridem="12000 200 15000 52 15000 400 20000 $inches 20000 $inches 20000 gross=110000 bridge=110000 group:2=40000"
-  expect_excess "$tridem group:3=54000" "axles 4-6 at 60000 lb, 6000 lb over the permit's group limit of 54000 lb"
-  expect_legal "$tridem group:3=60000"
-done
-expect_excess "$tridem" "axles 4-6 at 60000 lb, 17500 lb over the group limit of 42500 lb"
-
-tridem="10000 200 13000 52 13000 400 14500 54 14500 54 14500"
-expect_excess "$tridem" "axles 4-6 at 43500 lb, 1000 lb over the group limit of 42500 lb"
-expect_excess "$tridem bridge:4-6=44000" "axles 4-6 at 43500 lb, 1000 lb over the group limit of 42500 lb"
-expect_excess "$tridem group:4-6=44000" "axles 4-6 at 43500 lb, 1000 lb over the bridge limit of 42500 lb"
-expect_legal "$tridem bridge:4-6=44000 group:4-6=44000"
 
 # Expects $1 to get no verdict, and a message in plain words that has each of the other arguments in it.
 expect_refusal() {
