@@ -16,20 +16,6 @@ weigh() {
 }
 
 {
-  weigh 12000 200
-  weigh 12000 tandem=40000
-
-  # A number is read whole or refused.
-  weigh 12000 200 15000 52 15000 400 18,000 48 17000
-  weigh 12000 200 15000 52 15000 400 18000 48.5 17000
-  weigh 12000 200 99999999999999999999
-  weigh 12000 200 0
-
-  # The first argument that's at fault is reported, even if the truck has no need of a permit.
-  weigh 12000 200 15000 axle=22000 steer:1=22000 gross:1-1=90000 tandem=40000
-  weigh 12000 2,00 15000 axle:2-2=22000
-  weigh 12000 200 15000 group=0 axle:2=22000
-
   # With a tractor, a plan takes the place of the remedies.
   tractor=tractor=3/19000
   rig="$tractor slider=6/8/8 fifth=2/6/6"

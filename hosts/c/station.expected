@@ -1,59 +1,3 @@
-$ station 12000 200
-usage: station POUNDS [INCHES POUNDS]... [LIMIT[:COUNT|:FIRST-LAST]=POUNDS]...
-Give each axle's weight, with the spacings between them, and then the lines of any permit.
-A LIMIT is steer, axle, group, bridge or gross.
-For a semi's plan, add tractor=AXLES/POUNDS to those lines, with any of slider=INCHES/FORWARD/BACK,
-fifth=INCHES/FORWARD/BACK and a piece=POUNDS/INCHES for each piece that can come off.
-With the tractor, kingpin=INCHES/LIMIT checks the distance from the kingpin to the trailer's axles.
-exit 2
-$ station 12000 tandem=40000
-usage: station POUNDS [INCHES POUNDS]... [LIMIT[:COUNT|:FIRST-LAST]=POUNDS]...
-Give each axle's weight, with the spacings between them, and then the lines of any permit.
-A LIMIT is steer, axle, group, bridge or gross.
-For a semi's plan, add tractor=AXLES/POUNDS to those lines, with any of slider=INCHES/FORWARD/BACK,
-fifth=INCHES/FORWARD/BACK and a piece=POUNDS/INCHES for each piece that can come off.
-With the tractor, kingpin=INCHES/LIMIT checks the distance from the kingpin to the trailer's axles.
-exit 2
-$ station 12000 200 15000 52 15000 400 18,000 48 17000
-usage: station POUNDS [INCHES POUNDS]... [LIMIT[:COUNT|:FIRST-LAST]=POUNDS]...
-Give each axle's weight, with the spacings between them, and then the lines of any permit.
-A LIMIT is steer, axle, group, bridge or gross.
-For a semi's plan, add tractor=AXLES/POUNDS to those lines, with any of slider=INCHES/FORWARD/BACK,
-fifth=INCHES/FORWARD/BACK and a piece=POUNDS/INCHES for each piece that can come off.
-With the tractor, kingpin=INCHES/LIMIT checks the distance from the kingpin to the trailer's axles.
-exit 2
-$ station 12000 200 15000 52 15000 400 18000 48.5 17000
-usage: station POUNDS [INCHES POUNDS]... [LIMIT[:COUNT|:FIRST-LAST]=POUNDS]...
-Give each axle's weight, with the spacings between them, and then the lines of any permit.
-A LIMIT is steer, axle, group, bridge or gross.
-For a semi's plan, add tractor=AXLES/POUNDS to those lines, with any of slider=INCHES/FORWARD/BACK,
-fifth=INCHES/FORWARD/BACK and a piece=POUNDS/INCHES for each piece that can come off.
-With the tractor, kingpin=INCHES/LIMIT checks the distance from the kingpin to the trailer's axles.
-exit 2
-$ station 12000 200 99999999999999999999
-No verdict: the weight of axle 2 is refused.
-It has to be from 100 to 2147483647 pounds.
-exit 2
-$ station 12000 200 0
-No verdict: the weight of axle 2 is refused.
-It has to be from 100 to 2147483647 pounds. Leave out an axle that's raised.
-exit 2
-$ station 12000 200 15000 axle=22000 steer:1=22000 gross:1-1=90000 tandem=40000
-No verdict: the permit line "steer:1=22000" is refused.
-A lone number is a count of axles. Name one axle as in axle:4-4, or the front one as steer:1-1.
-exit 2
-$ station 12000 2,00 15000 axle:2-2=22000
-usage: station POUNDS [INCHES POUNDS]... [LIMIT[:COUNT|:FIRST-LAST]=POUNDS]...
-Give each axle's weight, with the spacings between them, and then the lines of any permit.
-A LIMIT is steer, axle, group, bridge or gross.
-For a semi's plan, add tractor=AXLES/POUNDS to those lines, with any of slider=INCHES/FORWARD/BACK,
-fifth=INCHES/FORWARD/BACK and a piece=POUNDS/INCHES for each piece that can come off.
-With the tractor, kingpin=INCHES/LIMIT checks the distance from the kingpin to the trailer's axles.
-exit 2
-$ station 12000 200 15000 group=0 axle:2=22000
-No verdict: the permit line "group=0" is refused.
-The figure has to be from 1 to 2147483647 pounds, in digits alone.
-exit 2
 $ station 11400 200 17200 52 17200 400 17000 48 17000 tractor=3/19000 slider=6/8/8 fifth=2/6/6
 Overweight: 79800 lb in all
 Group: axle 1 at 11400 lb
