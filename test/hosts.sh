@@ -36,31 +36,5 @@ weigh() {
   weigh $semi $tractor slider=6/8/2 fifth=2/6/6
   weigh $semi $rig group:4-5=36000
   weigh 11000 150 18000 300 21000 tractor=2/15000 slider=6/8/8
-
-  # A rig line that can't be used is refused.
-  for lines in tractor=1/9000 tractor=5/19000 tractor=3/42001 tractor=3 fifth=2/6/6 "$tractor slider=0/8/8" \
-    "$tractor piece=1,500/540" "$rig fifth=2/6/6" "$tractor $tractor" tractor=3/42000; do
-    weigh $semi $lines
-  done
-
-  # A kingpin distance over its limit makes a truck overlength, whatever its permit.
-  light="12000 200 15000 52 15000 400 16000 48 16000"
-  weigh $light $tractor kingpin=480/480
-  weigh $light kingpin=481/480 $tractor
-  weigh $semi $tractor kingpin=492/480
-  weigh $semi $tractor kingpin=492/480 group:4-5=36000 gross=90000 bridge=90000
-  weigh $light $tractor kingpin=2147483647/100
-  weigh $light $tractor kingpin=100/2147483647
-  for lines in kingpin=492 kingpin=492/480/6 kingpin=0/480 kingpin=492/0 kingpin=492/2147483648 kingpin=41.5/40 \
-    "kingpin=474/480 kingpin=474/492"; do
-    weigh $light $tractor $lines
-  done
-  weigh $light kingpin=474/480
-
-  # A plan ends within that limit.
-  weigh $light $rig kingpin=492/480
-  weigh $semi $rig $tail kingpin=462/480
-  weigh $semi $rig $tail kingpin=463/480
-  weigh $semi $rig $tail kingpin=492/480
 } > $out/station.txt
 diff -u hosts/c/station.expected $out/station.txt

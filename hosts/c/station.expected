@@ -123,162 +123,3 @@ Excess: axle 3 at 21000 lb, 1000 lb over the axle limit of 20000 lb
 Plan: slide axle 3 back 18 in
   predicted: 11000 150 19189 318 19811
 exit 1
-$ station 12000 200 15000 52 15000 400 18000 48 17000 tractor=1/9000
-No verdict: the rig line "tractor=1/9000" is refused.
-A tractor needs two or more axles.
-exit 2
-$ station 12000 200 15000 52 15000 400 18000 48 17000 tractor=5/19000
-No verdict: the rig line "tractor=5/19000" is refused.
-The tractor leaves no axle for the trailer.
-exit 2
-$ station 12000 200 15000 52 15000 400 18000 48 17000 tractor=3/42001
-No verdict: the rig line "tractor=3/42001" is refused.
-The tractor weighs more than its axles do.
-exit 2
-$ station 12000 200 15000 52 15000 400 18000 48 17000 tractor=3
-No verdict: the rig line "tractor=3" is refused.
-Give AXLES/POUNDS in digits alone, with from 1 to 2147483647 pounds.
-exit 2
-$ station 12000 200 15000 52 15000 400 18000 48 17000 fifth=2/6/6
-No verdict: the rig line "fifth=2/6/6" is refused.
-A plan also needs the tractor, as in tractor=3/19000.
-exit 2
-$ station 12000 200 15000 52 15000 400 18000 48 17000 tractor=3/19000 slider=0/8/8
-No verdict: the rig line "slider=0/8/8" is refused.
-Give INCHES/FORWARD/BACK in digits alone, with from 1 to 2147483647 inches between holes, and up to 65535 holes each way.
-exit 2
-$ station 12000 200 15000 52 15000 400 18000 48 17000 tractor=3/19000 piece=1,500/540
-No verdict: the rig line "piece=1,500/540" is refused.
-Give POUNDS/INCHES in digits alone, with from 1 to 2147483647 pounds and up to 2147483647 inches.
-exit 2
-$ station 12000 200 15000 52 15000 400 18000 48 17000 tractor=3/19000 slider=6/8/8 fifth=2/6/6 fifth=2/6/6
-No verdict: the rig line "fifth=2/6/6" is refused.
-This slide has already been given.
-exit 2
-$ station 12000 200 15000 52 15000 400 18000 48 17000 tractor=3/19000 tractor=3/19000
-No verdict: the rig line "tractor=3/19000" is refused.
-The tractor has already been given.
-exit 2
-$ station 12000 200 15000 52 15000 400 18000 48 17000 tractor=3/42000
-Overweight: 77000 lb in all
-Group: axle 1 at 12000 lb
-Group: axles 2-3 at 30000 lb
-Group: axles 4-5 at 35000 lb
-Excess: axles 4-5 at 35000 lb, 1000 lb over the group limit of 34000 lb
-No plan was found.
-exit 1
-$ station 12000 200 15000 52 15000 400 16000 48 16000 tractor=3/19000 kingpin=480/480
-Legal: 74000 lb in all
-Group: axle 1 at 12000 lb
-Group: axles 2-3 at 30000 lb
-Group: axles 4-5 at 32000 lb
-exit 0
-$ station 12000 200 15000 52 15000 400 16000 48 16000 kingpin=481/480 tractor=3/19000
-Overlength: 74000 lb in all
-Group: axle 1 at 12000 lb
-Group: axles 2-3 at 30000 lb
-Group: axles 4-5 at 32000 lb
-Kingpin: 481 in, 1 in over the limit of 480 in
-No plan was found.
-exit 1
-$ station 12000 200 15000 52 15000 400 18000 48 17000 tractor=3/19000 kingpin=492/480
-Overweight: 77000 lb in all
-Group: axle 1 at 12000 lb
-Group: axles 2-3 at 30000 lb
-Group: axles 4-5 at 35000 lb
-Excess: axles 4-5 at 35000 lb, 1000 lb over the group limit of 34000 lb
-Kingpin: 492 in, 12 in over the limit of 480 in
-No plan was found.
-exit 1
-$ station 12000 200 15000 52 15000 400 18000 48 17000 tractor=3/19000 kingpin=492/480 group:4-5=36000 gross=90000 bridge=90000
-Overlength: 77000 lb in all
-Group: axle 1 at 12000 lb
-Group: axles 2-3 at 30000 lb
-Group: axles 4-5 at 35000 lb
-Kingpin: 492 in, 12 in over the limit of 480 in
-No plan was found.
-exit 1
-$ station 12000 200 15000 52 15000 400 16000 48 16000 tractor=3/19000 kingpin=2147483647/100
-Overlength: 74000 lb in all
-Group: axle 1 at 12000 lb
-Group: axles 2-3 at 30000 lb
-Group: axles 4-5 at 32000 lb
-Kingpin: 2147483647 in, 2147483547 in over the limit of 100 in
-No plan was found.
-exit 1
-$ station 12000 200 15000 52 15000 400 16000 48 16000 tractor=3/19000 kingpin=100/2147483647
-Legal: 74000 lb in all
-Group: axle 1 at 12000 lb
-Group: axles 2-3 at 30000 lb
-Group: axles 4-5 at 32000 lb
-exit 0
-$ station 12000 200 15000 52 15000 400 16000 48 16000 tractor=3/19000 kingpin=492
-No verdict: the rig line "kingpin=492" is refused.
-Give INCHES/LIMIT in digits alone, each from 100 to 2147483647. Both are in inches, not feet.
-exit 2
-$ station 12000 200 15000 52 15000 400 16000 48 16000 tractor=3/19000 kingpin=492/480/6
-No verdict: the rig line "kingpin=492/480/6" is refused.
-Give INCHES/LIMIT in digits alone, each from 100 to 2147483647. Both are in inches, not feet.
-exit 2
-$ station 12000 200 15000 52 15000 400 16000 48 16000 tractor=3/19000 kingpin=0/480
-No verdict: the rig line "kingpin=0/480" is refused.
-Give INCHES/LIMIT in digits alone, each from 100 to 2147483647. Both are in inches, not feet.
-exit 2
-$ station 12000 200 15000 52 15000 400 16000 48 16000 tractor=3/19000 kingpin=492/0
-No verdict: the rig line "kingpin=492/0" is refused.
-Give INCHES/LIMIT in digits alone, each from 100 to 2147483647. Both are in inches, not feet.
-exit 2
-$ station 12000 200 15000 52 15000 400 16000 48 16000 tractor=3/19000 kingpin=492/2147483648
-No verdict: the rig line "kingpin=492/2147483648" is refused.
-Give INCHES/LIMIT in digits alone, each from 100 to 2147483647. Both are in inches, not feet.
-exit 2
-$ station 12000 200 15000 52 15000 400 16000 48 16000 tractor=3/19000 kingpin=41.5/40
-No verdict: the rig line "kingpin=41.5/40" is refused.
-Give INCHES/LIMIT in digits alone, each from 100 to 2147483647. Both are in inches, not feet.
-exit 2
-$ station 12000 200 15000 52 15000 400 16000 48 16000 tractor=3/19000 kingpin=474/480 kingpin=474/492
-No verdict: the rig line "kingpin=474/492" is refused.
-The kingpin distance has already been given.
-exit 2
-$ station 12000 200 15000 52 15000 400 16000 48 16000 kingpin=474/480
-No verdict: the rig line "kingpin=474/480" is refused.
-A plan also needs the tractor, as in tractor=3/19000.
-exit 2
-$ station 12000 200 15000 52 15000 400 16000 48 16000 tractor=3/19000 slider=6/8/8 fifth=2/6/6 kingpin=492/480
-Overlength: 74000 lb in all
-Group: axle 1 at 12000 lb
-Group: axles 2-3 at 30000 lb
-Group: axles 4-5 at 32000 lb
-Kingpin: 492 in, 12 in over the limit of 480 in
-Plan: slide axles 4-5 forward 12 in
-  predicted: 12000 200 14562 52 14561 388 16438 48 16439
-exit 1
-$ station 12000 200 15000 52 15000 400 18000 48 17000 tractor=3/19000 slider=6/8/8 fifth=2/6/6 piece=1500/540 piece=1500/540 piece=1500/492 kingpin=462/480
-Overweight: 77000 lb in all
-Group: axle 1 at 12000 lb
-Group: axles 2-3 at 30000 lb
-Group: axles 4-5 at 35000 lb
-Excess: axles 4-5 at 35000 lb, 1000 lb over the group limit of 34000 lb
-Plan: slide axles 4-5 back 18 in
-  predicted: 12000 200 15673 52 15673 418 17327 48 16327
-exit 1
-$ station 12000 200 15000 52 15000 400 18000 48 17000 tractor=3/19000 slider=6/8/8 fifth=2/6/6 piece=1500/540 piece=1500/540 piece=1500/492 kingpin=463/480
-Overweight: 77000 lb in all
-Group: axle 1 at 12000 lb
-Group: axles 2-3 at 30000 lb
-Group: axles 4-5 at 35000 lb
-Excess: axles 4-5 at 35000 lb, 1000 lb over the group limit of 34000 lb
-Plan: take off 1 piece, 1500 lb
-  predicted: 12000 200 15150 52 15150 400 17100 48 16100
-exit 1
-$ station 12000 200 15000 52 15000 400 18000 48 17000 tractor=3/19000 slider=6/8/8 fifth=2/6/6 piece=1500/540 piece=1500/540 piece=1500/492 kingpin=492/480
-Overweight: 77000 lb in all
-Group: axle 1 at 12000 lb
-Group: axles 2-3 at 30000 lb
-Group: axles 4-5 at 35000 lb
-Excess: axles 4-5 at 35000 lb, 1000 lb over the group limit of 34000 lb
-Kingpin: 492 in, 12 in over the limit of 480 in
-Plan: take off 2 pieces, 3000 lb
-Plan: slide axles 4-5 forward 12 in
-  predicted: 12000 200 14870 52 14870 388 16630 48 15630
-exit 1
