@@ -1,7 +1,8 @@
 // What can be moved on a truck.
 
 import ./guess_rules { is_long, is_one_group, is_usual_body }
-import ./lever { Direction, Lever }
+import ./lever { Direction, Lever, Slide }
+import ./plan_rules { is_on_holes, slide_rank }
 import ./truck { Inches, Pounds, Run, Truck }
 
 // A rear support that locks into a row of holes, and how many of them are left each way.
@@ -14,10 +15,32 @@ pub data Cargo { piece: Pounds, distance: Inches, pieces_forward: u16, pieces_ba
 // A trailer, or the bed of a straight truck.
 pub data Body { lever: Lever, slider: Slider?, cargo: Cargo? }
 
-pub fn Slider.holes(self, direction: Direction) -> Int {
+// Returns the slide to try after `previous`, or none if there are no more. The shortest come first,
+// and forward before back. To get the first, pass none.
+pub fn Slider.next_slide(self, previous: Slide?) -> Slide? {
+  proved require is_on_holes(previous, self)
+  claim is_on_holes(result, self)
+  claim if result is not none { slide_rank(result) > slide_rank(previous) }
+  claim every other: Slide {
+    if is_on_holes(other, self) and slide_rank(other) > slide_rank(previous) {
+      result is not none and slide_rank(result) <= slide_rank(other)
+    }
+  }
+
+  if previous is some(Slide { direction: :forward, inches }) and inches <= @reach(:back) {
+    return Slide { direction: :back, inches }
+  }
+
+  further = try Inches.of(@hole_spacing + (previous?.inches else 0))
+  if further <= @reach(:forward) { return Slide { direction: :forward, inches: further } }
+  if further <= @reach(:back) { Slide { direction: :back, inches: further } } else { none }
+}
+
+// Returns how many inches it is to the last hole.
+fn Slider.reach(self, direction: Direction) -> Int {
   match direction {
-    :forward => @holes_forward
-    :back => @holes_back
+    :forward => @hole_spacing * @holes_forward
+    :back => @hole_spacing * @holes_back
   }
 }
 

@@ -1,4 +1,4 @@
-import ./samples { run, trailer }
+import ./samples { back, forward, holes, run, trailer }
 
 fn guess(spacings: [Inches]) -> Body? {
   usual_body(Truck { weights: List.filled(spacings.size + 1, 1), spacings }, 96)
@@ -34,3 +34,20 @@ test "a slider stops short of the group ahead" {
 }
 
 test "one group has no lever" { expect guess([]) is none and guess([96, 50]) is none }
+
+fn walk(slider: Slider) -> List<Slide> {
+  var slides = List<Slide>()
+  while slider.next_slide(slides.last()) is some(slide) { slides.push(slide) }
+  slides
+}
+
+test "a slider's shortest slides come first, and forward before back" {
+  expect walk(holes(6, 1, 3)) == [forward(6), back(6), back(12), back(18)]
+  expect walk(holes(6, 3, 1)) == [forward(6), back(6), forward(12), forward(18)]
+  expect walk(holes(6, 0, 0)).is_empty()
+}
+
+test "a slider's slides end where their inches would be out of range" {
+  most = 2_147_483_647
+  expect walk(holes(most, 65_535, 65_535)) == [forward(most), back(most)]
+}

@@ -6,7 +6,7 @@ import ./lever { Direction, Slide }
 import ./limits { Limits }
 import ./permits { Allowance }
 import ./plan_rules {
-  are_ranked, can_do, cannot_beat, inches_of, is_on_holes, is_preferred, is_the_best, slides_give,
+  are_ranked, can_do, cannot_beat, is_on_holes, is_preferred, is_the_best, slide_rank, slides_give,
   steps_give,
 }
 import ./rig_rules { carries_trailer, is_fifth_wheel_slid, leaves_kingpin_legal }
@@ -186,7 +186,7 @@ fn finish(
   none
 }
 
-// Begins with no slide. Then the shortest come first, and forward before back.
+// Lists no slide, and then each of a slider's in the order that they're preferred.
 fn list_slides(slider: Slider?) -> List<Slide?> {
   claim every slide in result { is_on_holes(slide, slider) }
   claim every slide: Slide? {
@@ -195,20 +195,18 @@ fn list_slides(slider: Slider?) -> List<Slide?> {
 
   claim are_ranked(result)
 
-  var slides: List<Slide?> = [none]
-  some(holes) = slider else return slides
-  for count in 1..=max(holes.holes(:forward), holes.holes(:back)) {
-    invariant every slide in slides { inches_of(slide) <= (count - 1) * holes.hole_spacing }
+  var slides: List<Slide?> = [none], last: Slide? = none
+  while slider?.next_slide(last) is some(next) {
+    invariant is_on_holes(last, slider)
+    invariant every slide in slides { slide_rank(slide) <= slide_rank(last) }
     invariant every slide: Slide? {
-      if is_on_holes(slide, slider) and inches_of(slide) / holes.hole_spacing < count {
-        slides.has(slide)
-      }
+      if is_on_holes(slide, slider) and slide_rank(slide) <= slide_rank(last) { slides.has(slide) }
     }
 
-    inches = Inches.of(count * holes.hole_spacing) else break
-    for direction in Direction.all {
-      if count <= holes.holes(direction) { slides.push(Slide { direction, inches }) }
-    }
+    decreases (1 << 32) - slide_rank(last)
+
+    slides.push(next)
+    last = next
   }
 
   slides

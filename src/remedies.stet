@@ -5,6 +5,7 @@ import ./checks { Check, NotCovered, are_the_checks, list_checks, passes, passin
 import ./lever { Adjustment, Direction, Lever, Shift, Slide }
 import ./limits { Limits }
 import ./permits { Allowance }
+import ./plan_rules { is_on_holes, slide_rank }
 import ./remedy_rules { are_the_best, rank, would_cure }
 import ./rules { can_make, can_shift, can_slide, cures }
 import ./truck { Inches, Pounds, Truck }
@@ -61,20 +62,20 @@ fn find_slide(
     }
   }
 
-  for holes in 1..=max(slider.holes(:forward), slider.holes(:back)) {
-    // No shorter slide works.
+  var tried: Slide? = none
+  while slider.next_slide(tried) is some(slide) {
+    // No earlier slide works.
+    invariant is_on_holes(tried, slider)
     invariant every other: Adjustment {
       if can_slide(slider, other) and would_cure(other, lever, truck, limits, permit) {
-        other is :slide(slide) and slide.inches / slider.hole_spacing >= holes
+        rank(other) > slide_rank(tried)
       }
     }
 
-    inches = try Inches.of(holes * slider.hole_spacing)
-    for direction in Direction.all {
-      if holes > slider.holes(direction) { continue }
-      adjustment = Adjustment.slide(Slide { direction, inches })
-      if try_slide(truck, lever, adjustment, limits, permit) is some(remedy) { return remedy }
-    }
+    decreases (1 << 32) - slide_rank(tried)
+
+    if try_slide(truck, lever, slide, limits, permit) is some(remedy) { return remedy }
+    tried = slide
   }
 
   none
@@ -84,20 +85,23 @@ fn find_slide(
 fn try_slide(
   truck: Truck,
   lever: Lever,
-  slide: Adjustment,
+  slide: Slide,
   limits: Limits,
   permit: [Allowance],
 ) -> Remedy? {
   require truck.has(lever.rear)
-  claim (result is not none) == would_cure(slide, lever, truck, limits, permit)
+  claim (result is not none) == would_cure(:slide(slide), lever, truck, limits, permit)
   claim if result is some(remedy) {
-    remedy.lever == lever and remedy.adjustment == slide and cures(remedy, truck, limits, permit)
+    remedy.lever == lever
+      and remedy.adjustment == :slide(slide)
+      and cures(remedy, truck, limits, permit)
   }
 
-  predicted = try lever.predict(truck, slide)
+  adjustment = Adjustment.slide(slide)
+  predicted = try lever.predict(truck, adjustment)
   checks = list_checks(predicted, limits, permit) catch NotCovered(_) { return none }
   proof passing_is_legal(predicted, checks, limits, permit)
-  if passes(predicted, checks) { Remedy { lever, adjustment: slide, predicted } } else { none }
+  if passes(predicted, checks) { Remedy { lever, adjustment, predicted } } else { none }
 }
 
 fn find_shift(
@@ -125,17 +129,15 @@ fn find_shift(
     // No lighter shift works.
     invariant every other: Adjustment {
       if can_shift(cargo, other) and would_cure(other, lever, truck, limits, permit) {
-        other is :shift(shift) and shift.pounds / cargo.piece >= pieces
+        other is :shift(cure) and cure.pounds / cargo.piece >= pieces
       }
     }
 
     pounds = try Pounds.of(pieces * cargo.piece)
     for direction in Direction.all {
       if pieces > cargo.pieces(direction) { continue }
-      adjustment = Adjustment.shift(Shift { direction, inches: cargo.distance, pounds })
-      if try_shift(truck, lever, adjustment, checks, limits, permit) is some(remedy) {
-        return remedy
-      }
+      shift = Shift { direction, inches: cargo.distance, pounds }
+      if try_shift(truck, lever, shift, checks, limits, permit) is some(remedy) { return remedy }
     }
   }
 
@@ -146,19 +148,22 @@ fn find_shift(
 fn try_shift(
   truck: Truck,
   lever: Lever,
-  shift: Adjustment,
+  shift: Shift,
   checks: [Check],
   limits: Limits,
   permit: [Allowance],
 ) -> Remedy? {
   require truck.has(lever.rear)
-  proved require shift is :shift(_) and are_the_checks(checks, truck.spacings, limits, permit)
-  claim (result is not none) == would_cure(shift, lever, truck, limits, permit)
+  proved require are_the_checks(checks, truck.spacings, limits, permit)
+  claim (result is not none) == would_cure(:shift(shift), lever, truck, limits, permit)
   claim if result is some(remedy) {
-    remedy.lever == lever and remedy.adjustment == shift and cures(remedy, truck, limits, permit)
+    remedy.lever == lever
+      and remedy.adjustment == :shift(shift)
+      and cures(remedy, truck, limits, permit)
   }
 
-  predicted = try lever.predict(truck, shift)
+  adjustment = Adjustment.shift(shift)
+  predicted = try lever.predict(truck, adjustment)
   proof passing_is_legal(predicted, checks, limits, permit)
-  if passes(predicted, checks) { Remedy { lever, adjustment: shift, predicted } } else { none }
+  if passes(predicted, checks) { Remedy { lever, adjustment, predicted } } else { none }
 }
