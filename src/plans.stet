@@ -1,7 +1,7 @@
 // Searches for the best plan that makes an overweight or overlength semi legal.
 
 import ./bodies { Slider }
-import ./checks { Check, NotCovered, are_the_checks, list_checks, passes, passing_is_legal }
+import ./checker { Checker }
 import ./lever { Direction, Slide }
 import ./limits { Limits }
 import ./permits { Allowance }
@@ -11,7 +11,7 @@ import ./plan_rules {
 }
 import ./rig_rules { carries_trailer, is_fifth_wheel_slid, leaves_kingpin_legal }
 import ./rigs { Rig, Tractor }
-import ./rules { covers_every_run, is_legal, weighs_the_same }
+import ./rules { is_legal, weighs_the_same }
 import ./truck { Inches, Truck }
 
 // What the driver is to do, in this order.
@@ -25,35 +25,12 @@ pub data Steps {
 // Steps that make the truck legal, and the weights and spacings that they should give.
 pub data Plan { steps: Steps, pounds_off: Int, predicted: Truck }
 
-// The checks for each set of spacings that has been tried, or none if the tables don't cover it.
-// Listing them is most of a search's work, and many candidates have the same spacings.
-type KnownChecks = Map<List<Inches>, List<Check>?>
-
-spec fn are_for(
-  listed: List<Check>?,
-  spacings: [Inches],
-  limits: Limits,
-  permit: [Allowance],
-) -> Bool {
-  opaque
-
-  some(checks) = listed else return not covers_every_run(spacings, limits)
-  are_the_checks(checks, spacings, limits, permit)
-}
-
-spec fn are_right(known: KnownChecks, limits: Limits, permit: [Allowance]) -> Bool {
-  every spacings, listed in known { are_for(listed, spacings, limits, permit) }
-}
-
-// This bounds the memory that a search takes. No real rig's slides give so many spacings.
-const most_known_checks = 2000
-
 // One more piece can help, do harm, or make up for the one before, so each count is tried in turn.
 pub fn find_plan(truck: Truck, rig: Rig, limits: Limits, permit: [Allowance]) -> Plan? {
   require rig.tractor.fits(truck)
   claim is_the_best(result, truck, rig, limits, permit)
 
-  var known: KnownChecks = Map()
+  var checker = Checker(limits, permit)
   for count in 0..=rig.pieces.size {
     // Nothing works with fewer pieces off.
     invariant every other: Steps {
@@ -67,7 +44,7 @@ pub fn find_plan(truck: Truck, rig: Rig, limits: Limits, permit: [Allowance]) ->
     }
 
     unloaded = rig.tractor.take_off(truck, rig.pieces[..count]) else continue
-    (steps, predicted) = find_slides(unloaded, count, rig, limits, permit, edit known) else continue
+    (steps, predicted) = find_slides(unloaded, count, rig, edit checker) else continue
     return Plan {
       steps,
       pounds_off: rig.pieces[..count].sum(piece => Int(piece.pounds)),
@@ -83,20 +60,16 @@ fn find_slides(
   unloaded: Truck,
   pieces_off: Size,
   rig: Rig,
-  limits: Limits,
-  permit: [Allowance],
-  edit known: KnownChecks,
+  edit checker: Checker,
 ) -> (Steps, Truck)? {
   require rig.tractor.fits(unloaded)
   proved require carries_trailer(unloaded, rig.tractor) and pieces_off <= rig.pieces.size
-  proved require are_right(known, limits, permit)
-  claim are_right(known, limits, permit)
 
   claim if result is some((steps, predicted)) {
     steps.pieces_off == pieces_off
       and can_do(rig, steps)
       and slides_give(predicted, unloaded, rig.tractor, steps)
-      and is_legal(predicted, limits, permit)
+      and is_legal(predicted, checker.limits, checker.permit)
       and leaves_kingpin_legal(rig, steps.trailer)
       and carries_trailer(predicted, rig.tractor)
       and weighs_the_same(predicted, unloaded)
@@ -104,7 +77,7 @@ fn find_slides(
 
   claim every other: Steps {
     if other.pieces_off == pieces_off and can_do(rig, other) {
-      cannot_beat(other, result, unloaded, rig, limits, permit)
+      cannot_beat(other, result, unloaded, rig, checker.limits, checker.permit)
     }
   }
 
@@ -116,23 +89,15 @@ fn find_slides(
       if other.pieces_off == pieces_off
           and can_do(rig, other)
           and trailer_slides[..done].has(other.trailer) {
-        cannot_beat(other, best, unloaded, rig, limits, permit)
+        cannot_beat(other, best, unloaded, rig, checker.limits, checker.permit)
       }
     }
 
     if not rig.kingpin_allows(trailer) { continue }
     slid = rig.tractor.slide_trailer(unloaded, trailer) else continue
     so_far = Steps { pieces_off, trailer, fifth_wheel: none }
-    best = finish(
-      so_far,
-      slid,
-      rig.tractor,
-      fifth_wheel_slides,
-      best?.0,
-      limits,
-      permit,
-      edit known,
-    ) else continue
+    best =
+      finish(so_far, slid, rig.tractor, fifth_wheel_slides, best?.0, edit checker) else continue
   }
 
   best
@@ -146,20 +111,16 @@ fn finish(
   tractor: Tractor,
   slides: [Slide?],
   rival: Steps?,
-  limits: Limits,
-  permit: [Allowance],
-  edit known: KnownChecks,
+  edit checker: Checker,
 ) -> (Steps, Truck)? {
   proved require carries_trailer(slid, tractor) and are_ranked(slides)
   proved require if rival is some(other) { other.pieces_off == so_far.pieces_off }
-  proved require are_right(known, limits, permit)
-  claim are_right(known, limits, permit)
 
   claim if result is some((steps, predicted)) {
     steps == Steps { ..so_far, fifth_wheel: steps.fifth_wheel }
       and slides.has(steps.fifth_wheel)
       and is_fifth_wheel_slid(predicted, slid, tractor, steps.fifth_wheel)
-      and is_legal(predicted, limits, permit)
+      and is_legal(predicted, checker.limits, checker.permit)
       and carries_trailer(predicted, tractor)
       and weighs_the_same(predicted, slid)
       and if rival is some(other) { is_preferred(steps, other) } else { true }
@@ -168,7 +129,7 @@ fn finish(
   claim every fifth_wheel in slides {
     every after: Truck {
       if is_fifth_wheel_slid(after, slid, tractor, fifth_wheel)
-          and is_legal(after, limits, permit) {
+          and is_legal(after, checker.limits, checker.permit) {
         (result?.0 else rival) is some(best) and is_preferred(best, Steps { ..so_far, fifth_wheel })
       }
     }
@@ -180,7 +141,7 @@ fn finish(
     if rival is some(other) and other.cost() <= steps.cost() { return none }
 
     predicted = tractor.slide_fifth_wheel(slid, fifth_wheel) else continue
-    if would_pass(predicted, limits, permit, edit known) { return (steps, predicted) }
+    if checker.would_pass(predicted) { return (steps, predicted) }
   }
 
   none
@@ -223,22 +184,4 @@ fn Steps.cost(self) -> (Int, Int, Int, Bool, Bool) {
     @trailer?.direction == :back,
     @fifth_wheel?.direction == :back,
   )
-}
-
-fn would_pass(truck: Truck, limits: Limits, permit: [Allowance], edit known: KnownChecks) -> Bool {
-  proved require are_right(known, limits, permit)
-  claim are_right(known, limits, permit)
-  claim result == is_legal(truck, limits, permit)
-
-  if known.size >= most_known_checks { known.clear() }
-  listed = known.get_or_insert_by(truck.spacings, () => covering_checks(truck, limits, permit))
-  some(checks) = listed else return false
-  proof passing_is_legal(truck, checks, limits, permit)
-  passes(truck, checks)
-}
-
-fn covering_checks(truck: Truck, limits: Limits, permit: [Allowance]) -> List<Check>? {
-  claim are_for(result, truck.spacings, limits, permit)
-
-  list_checks(truck, limits, permit) catch NotCovered(_) { return none }
 }
