@@ -112,7 +112,7 @@ pub spec fn is_the_best(
 // Whether a plan's slides would leave the unloaded truck illegal, or are no better than `best`.
 pub spec fn cannot_beat(
   steps: Steps,
-  best: (Steps, Truck)?,
+  best: Steps?,
   unloaded: Truck,
   rig: Rig,
   limits: Limits,
@@ -122,7 +122,7 @@ pub spec fn cannot_beat(
     if slides_give(after, unloaded, rig.tractor, steps)
         and is_legal(after, limits, permit)
         and leaves_kingpin_legal(rig, steps.trailer) {
-      best is some((found, _)) and is_preferred(found, steps)
+      best is some(found) and is_preferred(found, steps)
     }
   }
 }

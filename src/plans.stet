@@ -2,7 +2,7 @@
 
 import ./bodies { Slider }
 import ./checker { Checker }
-import ./lever { Direction, Slide }
+import ./lever { Slide }
 import ./limits { Limits }
 import ./permits { Allowance }
 import ./plan_rules {
@@ -12,7 +12,7 @@ import ./plan_rules {
 import ./rig_rules { carries_trailer, is_fifth_wheel_slid, leaves_kingpin_legal }
 import ./rigs { Rig, Tractor }
 import ./rules { is_legal, weighs_the_same }
-import ./truck { Inches, Truck }
+import ./truck { Truck }
 
 // What the driver is to do, in this order.
 pub data Steps {
@@ -24,6 +24,21 @@ pub data Steps {
 
 // Steps that make the truck legal, and the weights and spacings that they should give.
 pub data Plan { steps: Steps, pounds_off: Int, predicted: Truck }
+
+// A plan in the making, with the truck that its steps so far would give.
+data Draft { steps: Steps, truck: Truck }
+
+// Of two plans that take off the same pieces, the one with the lower cost is better. Costs are
+// compared by these fields, in this order.
+data Cost {
+  slide_count: Int,
+  total_inches: Int,
+  fifth_wheel_inches: Int,
+  trailer_goes_back: Bool,
+  fifth_wheel_goes_back: Bool,
+}
+
+Cost is Ordered
 
 // One more piece can help, do harm, or make up for the one before, so each count is tried in turn.
 pub fn find_plan(truck: Truck, rig: Rig, limits: Limits, permit: [Allowance]) -> Plan? {
@@ -44,28 +59,20 @@ pub fn find_plan(truck: Truck, rig: Rig, limits: Limits, permit: [Allowance]) ->
     }
 
     unloaded = rig.tractor.take_off(truck, rig.pieces[..count]) else continue
-    (steps, predicted) = find_slides(unloaded, count, rig, edit checker) else continue
-    return Plan {
-      steps,
-      pounds_off: rig.pieces[..count].sum(piece => Int(piece.pounds)),
-      predicted,
-    }
+    best = find_slides(unloaded, count, rig, edit checker) else continue
+    pounds_off = truck.total_weight() - unloaded.total_weight()
+    return Plan { steps: best.steps, pounds_off, predicted: best.truck }
   }
 
   none
 }
 
-// Returns the best way to finish a plan whose pieces have come off, and the truck that it gives.
-fn find_slides(
-  unloaded: Truck,
-  pieces_off: Size,
-  rig: Rig,
-  edit checker: Checker,
-) -> (Steps, Truck)? {
+// Returns the best way to finish a plan whose pieces have come off.
+fn find_slides(unloaded: Truck, pieces_off: Size, rig: Rig, edit checker: Checker) -> Draft? {
   require rig.tractor.fits(unloaded)
   proved require carries_trailer(unloaded, rig.tractor) and pieces_off <= rig.pieces.size
 
-  claim if result is some((steps, predicted)) {
+  claim if result is some(Draft { steps, truck: predicted }) {
     steps.pieces_off == pieces_off
       and can_do(rig, steps)
       and slides_give(predicted, unloaded, rig.tractor, steps)
@@ -77,11 +84,11 @@ fn find_slides(
 
   claim every other: Steps {
     if other.pieces_off == pieces_off and can_do(rig, other) {
-      cannot_beat(other, result, unloaded, rig, checker.limits, checker.permit)
+      cannot_beat(other, result?.steps, unloaded, rig, checker.limits, checker.permit)
     }
   }
 
-  var best: (Steps, Truck)? = none
+  var best: Draft? = none
   trailer_slides = list_slides(rig.slider)
   fifth_wheel_slides = list_slides(rig.fifth_wheel)
   for done, trailer in trailer_slides {
@@ -89,59 +96,59 @@ fn find_slides(
       if other.pieces_off == pieces_off
           and can_do(rig, other)
           and trailer_slides[..done].has(other.trailer) {
-        cannot_beat(other, best, unloaded, rig, checker.limits, checker.permit)
+        cannot_beat(other, best?.steps, unloaded, rig, checker.limits, checker.permit)
       }
     }
 
     if not rig.kingpin_allows(trailer) { continue }
     slid = rig.tractor.slide_trailer(unloaded, trailer) else continue
-    so_far = Steps { pieces_off, trailer, fifth_wheel: none }
-    best =
-      finish(so_far, slid, rig.tractor, fifth_wheel_slides, best?.0, edit checker) else continue
+    draft = Draft { steps: Steps { pieces_off, trailer, fifth_wheel: none }, truck: slid }
+    best = find_fifth_wheel_slide(draft, rig.tractor, fifth_wheel_slides, best?.steps, edit checker)
+      else continue
   }
 
   best
 }
 
-// Finishes a plan with the first of the fifth wheel's slides that works, if that's better than
-// `rival`. `slid` is the truck after the steps so far.
-fn finish(
-  so_far: Steps,
-  slid: Truck,
+// Completes a draft with the first of these slides that makes its truck legal. Returns none if none
+// does, or if that plan is no better than `rival`.
+fn find_fifth_wheel_slide(
+  draft: Draft,
   tractor: Tractor,
   slides: [Slide?],
   rival: Steps?,
   edit checker: Checker,
-) -> (Steps, Truck)? {
-  proved require carries_trailer(slid, tractor) and are_ranked(slides)
-  proved require if rival is some(other) { other.pieces_off == so_far.pieces_off }
+) -> Draft? {
+  proved require carries_trailer(draft.truck, tractor) and are_ranked(slides)
+  proved require if rival is some(other) { other.pieces_off == draft.steps.pieces_off }
 
-  claim if result is some((steps, predicted)) {
-    steps == Steps { ..so_far, fifth_wheel: steps.fifth_wheel }
+  claim if result is some(Draft { steps, truck: predicted }) {
+    steps == Steps { ..draft.steps, fifth_wheel: steps.fifth_wheel }
       and slides.has(steps.fifth_wheel)
-      and is_fifth_wheel_slid(predicted, slid, tractor, steps.fifth_wheel)
+      and is_fifth_wheel_slid(predicted, draft.truck, tractor, steps.fifth_wheel)
       and is_legal(predicted, checker.limits, checker.permit)
       and carries_trailer(predicted, tractor)
-      and weighs_the_same(predicted, slid)
+      and weighs_the_same(predicted, draft.truck)
       and if rival is some(other) { is_preferred(steps, other) } else { true }
   }
 
   claim every fifth_wheel in slides {
     every after: Truck {
-      if is_fifth_wheel_slid(after, slid, tractor, fifth_wheel)
+      if is_fifth_wheel_slid(after, draft.truck, tractor, fifth_wheel)
           and is_legal(after, checker.limits, checker.permit) {
-        (result?.0 else rival) is some(best) and is_preferred(best, Steps { ..so_far, fifth_wheel })
+        (result?.steps else rival) is some(best)
+          and is_preferred(best, Steps { ..draft.steps, fifth_wheel })
       }
     }
   }
 
   for fifth_wheel in slides {
     // The later slides cost even more.
-    steps = Steps { ..so_far, fifth_wheel }
+    steps = Steps { ..draft.steps, fifth_wheel }
     if rival is some(other) and other.cost() <= steps.cost() { return none }
 
-    predicted = tractor.slide_fifth_wheel(slid, fifth_wheel) else continue
-    if checker.would_pass(predicted) { return (steps, predicted) }
+    predicted = tractor.slide_fifth_wheel(draft.truck, fifth_wheel) else continue
+    if checker.would_pass(predicted) { return Draft { steps, truck: predicted } }
   }
 
   none
@@ -173,15 +180,14 @@ fn list_slides(slider: Slider?) -> List<Slide?> {
   slides
 }
 
-// Of two plans that take off the same pieces, the one with the lower cost is better.
-fn Steps.cost(self) -> (Int, Int, Int, Bool, Bool) {
+fn Steps.cost(self) -> Cost {
   trailer_inches: Int = @trailer?.inches else 0
   fifth_wheel_inches: Int = @fifth_wheel?.inches else 0
-  (
-    [@trailer, @fifth_wheel].count(slide => slide is not none),
-    trailer_inches + fifth_wheel_inches,
+  Cost {
+    slide_count: [@trailer, @fifth_wheel].count(slide => slide is not none),
+    total_inches: trailer_inches + fifth_wheel_inches,
     fifth_wheel_inches,
-    @trailer?.direction == :back,
-    @fifth_wheel?.direction == :back,
-  )
+    trailer_goes_back: @trailer?.direction == :back,
+    fifth_wheel_goes_back: @fifth_wheel?.direction == :back,
+  }
 }
