@@ -64,11 +64,8 @@ pub spec fn slide_rank(slide: Slide?) -> Int {
   2 * inches_of(slide) + if is_back(slide) { 1 } else { 0 }
 }
 
-pub spec fn are_ranked(slides: [Slide?]) -> Bool {
-  every later in 0..slides.size {
-    every earlier in 0..later { slide_rank(slides[earlier]) < slide_rank(slides[later]) }
-  }
-}
+// No slide has a rank of 2^32, so this shows that a walk through a slider's slides ends.
+pub spec fn ranks_left(slide: Slide?) -> Int { (1 << 32) - slide_rank(slide) }
 
 pub spec fn slide_count(steps: Steps) -> Int {
   (if steps.trailer is none { 0 } else { 1 }) + (if steps.fifth_wheel is none { 0 } else { 1 })

@@ -1,16 +1,15 @@
 // Searches for the best plan that makes an overweight or overlength semi legal.
 
-import ./bodies { Slider }
 import ./checker { Checker }
 import ./lever { Slide }
 import ./limits { Limits }
 import ./permits { Allowance }
 import ./plan_rules {
-  are_ranked, can_do, cannot_beat, is_on_holes, is_preferred, is_the_best, slide_rank, slides_give,
+  can_do, cannot_beat, is_on_holes, is_preferred, is_the_best, ranks_left, slide_rank, slides_give,
   steps_give,
 }
 import ./rig_rules { carries_trailer, is_fifth_wheel_slid, leaves_kingpin_legal }
-import ./rigs { Rig, Tractor }
+import ./rigs { Rig }
 import ./rules { is_legal, weighs_the_same }
 import ./truck { Truck }
 
@@ -88,96 +87,85 @@ fn find_slides(unloaded: Truck, pieces_off: Size, rig: Rig, edit checker: Checke
     }
   }
 
-  var best: Draft? = none
-  trailer_slides = list_slides(rig.slider)
-  fifth_wheel_slides = list_slides(rig.fifth_wheel)
-  for done, trailer in trailer_slides {
+  var best: Draft? = none, trailer: Slide? = none
+  loop {
+    // No earlier slide of the trailer's axles gives a better plan.
+    invariant is_on_holes(trailer, rig.slider)
     invariant every other: Steps {
       if other.pieces_off == pieces_off
           and can_do(rig, other)
-          and trailer_slides[..done].has(other.trailer) {
+          and slide_rank(other.trailer) < slide_rank(trailer) {
         cannot_beat(other, best?.steps, unloaded, rig, checker.limits, checker.permit)
       }
     }
 
-    if not rig.kingpin_allows(trailer) { continue }
-    slid = rig.tractor.slide_trailer(unloaded, trailer) else continue
-    draft = Draft { steps: Steps { pieces_off, trailer, fifth_wheel: none }, truck: slid }
-    best = find_fifth_wheel_slide(draft, rig.tractor, fifth_wheel_slides, best?.steps, edit checker)
-      else continue
-  }
+    decreases ranks_left(trailer)
 
-  best
+    if rig.kingpin_allows(trailer) and rig.tractor.slide_trailer(unloaded, trailer) is some(slid) {
+      draft = Draft { steps: Steps { pieces_off, trailer, fifth_wheel: none }, truck: slid }
+      if find_fifth_wheel_slide(draft, rig, best?.steps, edit checker) is some(better) {
+        best = better
+      }
+    }
+
+    trailer = rig.slider?.next_slide(trailer) else return best
+  }
 }
 
-// Completes a draft with the first of these slides that makes its truck legal. Returns none if none
-// does, or if that plan is no better than `rival`.
-fn find_fifth_wheel_slide(
-  draft: Draft,
-  tractor: Tractor,
-  slides: [Slide?],
-  rival: Steps?,
-  edit checker: Checker,
-) -> Draft? {
-  proved require carries_trailer(draft.truck, tractor) and are_ranked(slides)
+// Completes a draft with the first of the fifth wheel's slides that makes its truck legal, which
+// may be no slide. Returns none if there's no such plan, or if it's no better than `rival`.
+fn find_fifth_wheel_slide(draft: Draft, rig: Rig, rival: Steps?, edit checker: Checker) -> Draft? {
+  proved require carries_trailer(draft.truck, rig.tractor)
   proved require if rival is some(other) { other.pieces_off == draft.steps.pieces_off }
 
   claim if result is some(Draft { steps, truck: predicted }) {
     steps == Steps { ..draft.steps, fifth_wheel: steps.fifth_wheel }
-      and slides.has(steps.fifth_wheel)
-      and is_fifth_wheel_slid(predicted, draft.truck, tractor, steps.fifth_wheel)
+      and is_on_holes(steps.fifth_wheel, rig.fifth_wheel)
+      and is_fifth_wheel_slid(predicted, draft.truck, rig.tractor, steps.fifth_wheel)
       and is_legal(predicted, checker.limits, checker.permit)
-      and carries_trailer(predicted, tractor)
+      and carries_trailer(predicted, rig.tractor)
       and weighs_the_same(predicted, draft.truck)
       and if rival is some(other) { is_preferred(steps, other) } else { true }
   }
 
-  claim every fifth_wheel in slides {
+  claim every slide: Slide? {
     every after: Truck {
-      if is_fifth_wheel_slid(after, draft.truck, tractor, fifth_wheel)
+      if is_on_holes(slide, rig.fifth_wheel)
+          and is_fifth_wheel_slid(after, draft.truck, rig.tractor, slide)
           and is_legal(after, checker.limits, checker.permit) {
         (result?.steps else rival) is some(best)
-          and is_preferred(best, Steps { ..draft.steps, fifth_wheel })
+          and is_preferred(best, Steps { ..draft.steps, fifth_wheel: slide })
       }
     }
   }
 
-  for fifth_wheel in slides {
+  var fifth_wheel: Slide? = none
+  loop {
+    // No earlier slide works.
+    invariant is_on_holes(fifth_wheel, rig.fifth_wheel)
+    invariant every slide: Slide? {
+      every after: Truck {
+        if is_on_holes(slide, rig.fifth_wheel)
+            and is_fifth_wheel_slid(after, draft.truck, rig.tractor, slide)
+            and is_legal(after, checker.limits, checker.permit) {
+          slide_rank(slide) >= slide_rank(fifth_wheel)
+        }
+      }
+    }
+
+    decreases ranks_left(fifth_wheel)
+
     // The later slides cost even more.
     steps = Steps { ..draft.steps, fifth_wheel }
     if rival is some(other) and other.cost() <= steps.cost() { return none }
 
-    predicted = tractor.slide_fifth_wheel(draft.truck, fifth_wheel) else continue
-    if checker.would_pass(predicted) { return Draft { steps, truck: predicted } }
-  }
-
-  none
-}
-
-// Lists no slide, and then each of a slider's in the order that they're preferred.
-fn list_slides(slider: Slider?) -> List<Slide?> {
-  claim every slide in result { is_on_holes(slide, slider) }
-  claim every slide: Slide? {
-    if is_on_holes(slide, slider) { result.has(slide) }
-  }
-
-  claim are_ranked(result)
-
-  var slides: List<Slide?> = [none], last: Slide? = none
-  while slider?.next_slide(last) is some(next) {
-    invariant is_on_holes(last, slider)
-    invariant every slide in slides { slide_rank(slide) <= slide_rank(last) }
-    invariant every slide: Slide? {
-      if is_on_holes(slide, slider) and slide_rank(slide) <= slide_rank(last) { slides.has(slide) }
+    if rig.tractor.slide_fifth_wheel(draft.truck, fifth_wheel) is some(truck)
+        and checker.would_pass(truck) {
+      return Draft { steps, truck }
     }
 
-    decreases (1 << 32) - slide_rank(last)
-
-    slides.push(next)
-    last = next
+    fifth_wheel = rig.fifth_wheel?.next_slide(fifth_wheel) else return none
   }
-
-  slides
 }
 
 fn Steps.cost(self) -> Cost {

@@ -5,7 +5,7 @@ import ./checks { Check, NotCovered, are_the_checks, list_checks, passes, passin
 import ./lever { Adjustment, Direction, Lever, Shift, Slide }
 import ./limits { Limits }
 import ./permits { Allowance }
-import ./plan_rules { is_on_holes, slide_rank }
+import ./plan_rules { is_on_holes, ranks_left, slide_rank }
 import ./remedy_rules { are_the_best, rank, would_cure }
 import ./rules { can_make, can_shift, can_slide, cures }
 import ./truck { Inches, Pounds, Truck }
@@ -72,7 +72,7 @@ fn find_slide(
       }
     }
 
-    decreases (1 << 32) - slide_rank(tried)
+    decreases ranks_left(tried)
 
     if try_slide(truck, lever, slide, limits, permit) is some(remedy) { return remedy }
     tried = slide
