@@ -1,4 +1,5 @@
 #include "acceptance.h"
+#include "federal.h"
 
 static bool is_axle_weight(int64_t pounds) { return pounds >= LEAST_AXLE_POUNDS && pounds <= INT32_MAX; }
 
@@ -54,7 +55,7 @@ const char *why_scope_is_refused(axles_LimitKind kind, axles_Scope scope, int64_
 
 // The library refuses the first three of these too. They're checked here so that a tractor is refused in its turn
 // among the other lines.
-const char *why_tractor_is_refused(axles_Tractor tractor, const axles_Truck *truck, const axles_Limits *limits) {
+const char *why_tractor_is_refused(axles_Tractor tractor, const axles_Truck *truck) {
   if (tractor.axle_count < 2) return "A tractor needs two or more axles.";
   if (tractor.axle_count >= (int64_t)truck->weights.size) return "The tractor leaves no axle for the trailer.";
 
@@ -63,7 +64,7 @@ const char *why_tractor_is_refused(axles_Tractor tractor, const axles_Truck *tru
   if (tractor.pounds > pounds_on_axles) return "The tractor weighs more than its axles do.";
 
   // The library would take such a tractor as given, and plan to pull the group apart.
-  bool splits_group = truck->spacings.data[tractor.axle_count - 1] <= limits->group_spacing;
+  bool splits_group = truck->spacings.data[tractor.axle_count - 1] <= FEDERAL_GROUP_SPACING;
   return splits_group ? "The tractor's last axle is in the same group as the next one. Count its axles again." : NULL;
 }
 
@@ -75,9 +76,8 @@ static int64_t distance_after(axles_Kingpin kingpin, axles_SlideOrNone slide) {
   return kingpin.distance + (slide.value.direction == axles_Direction_back ? slide.value.inches : -slide.value.inches);
 }
 
-bool accepts_plan(const axles_Plan *plan, const Submission *given) {
-  axles_KingpinOrNone kingpin = given->rig.kingpin;
+bool accepts_plan(const axles_Plan *plan, const axles_Rig *rig) {
   return check_readings(&plan->predicted).kind == NO_FAULT &&
-         !why_tractor_is_refused(given->rig.tractor, &plan->predicted, &given->limits) &&
-         (!kingpin.is_some || is_kingpin_length(distance_after(kingpin.value, plan->steps.trailer)));
+         !why_tractor_is_refused(rig->tractor, &plan->predicted) &&
+         (!rig->kingpin.is_some || is_kingpin_length(distance_after(rig->kingpin.value, plan->steps.trailer)));
 }

@@ -8,9 +8,8 @@
 // take it as given.
 enum { LEAST_AXLE_POUNDS = 100, MOST_SPACING_INCHES = 2400, LEAST_KINGPIN_INCHES = 100 };
 
-// All that the library is given about one truck.
+// All that an officer gives about one truck.
 typedef struct {
-  axles_Limits limits;
   axles_Truck truck;
   struct {
     axles_Allowance *data;
@@ -36,10 +35,10 @@ bool is_kingpin_length(int64_t inches);
 
 // Each of these says why a line is refused, or returns NULL.
 const char *why_scope_is_refused(axles_LimitKind kind, axles_Scope scope, int64_t axle_count);
-const char *why_tractor_is_refused(axles_Tractor tractor, const axles_Truck *truck, const axles_Limits *limits);
+const char *why_tractor_is_refused(axles_Tractor tractor, const axles_Truck *truck);
 
 // Each of these returns whether the predicted truck would be accepted when the driver came back.
 bool accepts_remedy(const axles_Remedy *remedy);
-bool accepts_plan(const axles_Plan *plan, const Submission *given);
+bool accepts_plan(const axles_Plan *plan, const axles_Rig *rig);
 
 #endif

@@ -16,10 +16,9 @@ const char *const limit_names[] = {
   [axles_LimitKind_gross] = "gross",
 };
 
-bool start_submission(Submission *given, axles_Limits limits, size_t argument_count) {
+bool start_submission(Submission *given, size_t argument_count) {
   size_t room = argument_count + 1;  // malloc may return NULL for a size of 0.
   *given = (Submission){
-    .limits = limits,
     .truck.weights.data = malloc(room * sizeof(int64_t)),
     .truck.spacings.data = malloc(room * sizeof(int64_t)),
     .permit.data = malloc(room * sizeof(axles_Allowance)),
@@ -108,7 +107,7 @@ static const char *add_tractor(const char *text, Submission *given) {
     return "Give AXLES/POUNDS in digits alone, with from 1 to 2147483647 pounds.";
   }
   given->rig.tractor = (axles_Tractor){.axle_count = numbers[0], .pounds = numbers[1]};
-  return why_tractor_is_refused(given->rig.tractor, &given->truck, &given->limits);
+  return why_tractor_is_refused(given->rig.tractor, &given->truck);
 }
 
 static const char *add_slider(const char *text, axles_SliderOrNone *slider) {

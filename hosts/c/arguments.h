@@ -11,7 +11,7 @@ extern const char *const limit_names[];
 
 // Makes an empty submission that has room for this many arguments. Returns false if there isn't the memory.
 // Call free_submission either way.
-bool start_submission(Submission *given, axles_Limits limits, size_t argument_count);
+bool start_submission(Submission *given, size_t argument_count);
 void free_submission(Submission *given);
 
 // Adds the arguments, which end with NULL, to an empty submission. It stops at the first fault, and returns that.

@@ -1,7 +1,7 @@
 #include "federal.h"
 
 // A longer run keeps the limit for MAX_FEET, so that has to allow 20,000 pounds on each of MAX_AXLES.
-enum { MAX_AXLES = 9, MAX_FEET = 200, SINGLE_INCHES = 40, TANDEM_INCHES = 96 };
+enum { MAX_AXLES = 9, MAX_FEET = 200, SINGLE_INCHES = 40, TANDEM_INCHES = FEDERAL_GROUP_SPACING };
 
 // Returns 500 (LN / (N - 1) + 12N + 36) to the nearest 500 pounds, with halves rounded down.
 static int bridge_formula(int axles, int feet) {
@@ -41,7 +41,7 @@ axles_Limits federal_limits(void) {
   return (axles_Limits){
     .steer_axle = 20000,
     .axle = 20000,
-    .group_spacing = TANDEM_INCHES,
+    .group_spacing = FEDERAL_GROUP_SPACING,
     .group_table = {.data = group_rows, .size = group_count},
     .bridge_table = {.data = bridge_rows, .size = bridge_count},
     .two_tandems = {.is_some = true, .value = {.min_span = shortest_span(36), .pounds = 68000}},

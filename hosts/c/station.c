@@ -21,10 +21,11 @@ typedef struct {
 
 // This uses the axles_try_ calls, since the plain ones would end the process if a number were out of range.
 static Answer ask_library(axles_Heap *heap, const Submission *given) {
+  axles_Limits limits = federal_limits();
   axles_AllowanceSlice permit = {.data = given->permit.data, .size = given->permit.size};
   if (given->has_rig) {
     axles_RigVerdictOrProblem result;
-    if (axles_try_judge_with_rig(heap, &given->truck, &given->limits, permit, &given->rig, &result) != axles_RETURNED) {
+    if (axles_try_judge_with_rig(heap, &given->truck, &limits, permit, &given->rig, &result) != axles_RETURNED) {
       return (Answer){.kind = STOPPED};
     }
     if (result.kind == axles_RigVerdictOrProblem_failed) return (Answer){.kind = REFUSED, .problem = result.failed};
@@ -34,7 +35,7 @@ static Answer ask_library(axles_Heap *heap, const Submission *given) {
   }
 
   axles_VerdictOrProblem result;
-  if (axles_try_judge(heap, &given->truck, &given->limits, permit, &result) != axles_RETURNED) {
+  if (axles_try_judge(heap, &given->truck, &limits, permit, &result) != axles_RETURNED) {
     return (Answer){.kind = STOPPED};
   }
   if (result.kind == axles_VerdictOrProblem_failed) return (Answer){.kind = REFUSED, .problem = result.failed};
@@ -51,7 +52,7 @@ static void drop_refused_advice(Verdict *verdict, const Submission *given) {
   }
   remedies->size = kept;
 
-  if (verdict->plan.is_some && !accepts_plan(&verdict->plan.value, given)) verdict->plan.is_some = false;
+  if (verdict->plan.is_some && !accepts_plan(&verdict->plan.value, &given->rig)) verdict->plan.is_some = false;
 }
 
 static int judge(const Submission *given) {
@@ -94,7 +95,7 @@ static int weigh(char *const *arguments, Submission *given) {
 int main(int argc, char **argv) {
   Submission given;
   int outcome = NO_VERDICT;
-  if (start_submission(&given, federal_limits(), argc - 1)) outcome = weigh(argv + 1, &given);
+  if (start_submission(&given, argc - 1)) outcome = weigh(argv + 1, &given);
   else perror("No verdict");
   free_submission(&given);
   return outcome;
