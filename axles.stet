@@ -10,12 +10,11 @@ import ./src/permits { Allowance }
 import ./src/plan_rules { is_the_best }
 import ./src/plans { Plan, find_plan }
 import ./src/remedies { Remedy, find_remedies }
-import ./src/remedy_rules { add_a_body, are_the_best, are_the_remedies }
+import ./src/remedy_rules { add_a_body, are_the_best, are_the_remedies, can_make, cures }
 import ./src/rig_rules { carries_trailer, inches_too_long }
 import ./src/rigs { Rig, Tractor }
 import ./src/rules {
-  are_in_order, are_the_excesses, can_make, conflicts, covers_every_run, cures, is_consistent,
-  is_covered, is_legal,
+  are_in_order, are_the_excesses, conflicts, covers_every_run, is_consistent, is_covered, is_legal,
 }
 import ./src/truck { Group, Inches, Run, Truck }
 

@@ -9,9 +9,9 @@ import ./src/permits { Allowance }
 import ./src/plan_rules { steps_give }
 import ./src/plans { Steps }
 import ./src/remedies { Remedy }
-import ./src/remedy_rules { none_would_cure }
+import ./src/remedy_rules { can_adjust, none_would_cure }
 import ./src/rigs { Kingpin, Rig }
-import ./src/rules { can_adjust, is_overweight, local_limit }
+import ./src/rules { is_overweight, local_limit }
 import ./src/truck { Inches, Run, Truck }
 
 // A remedy's predicted truck gets a verdict, with the same total and no excess.

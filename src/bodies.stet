@@ -2,7 +2,7 @@
 
 import ./guess_rules { is_long, is_one_group, is_usual_body }
 import ./lever { Direction, Lever, Slide }
-import ./plan_rules { is_on_holes, slide_rank }
+import ./slider_rules { is_on_holes, slide_rank }
 import ./truck { Inches, Pounds, Run, Truck }
 
 // A rear support that locks into a row of holes, and how many of them are left each way.

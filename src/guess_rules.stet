@@ -5,7 +5,8 @@ import ./bodies { Body, Cargo, Slider }
 import ./lever { Lever }
 import ./lever_rules { arm, is_prediction, pairs }
 import ./remedies { Remedy }
-import ./rules { can_make, is_joined }
+import ./remedy_rules { can_make }
+import ./rules { is_joined }
 import ./truck { Inches, Truck }
 
 // Whether a gap is between two groups, and at least half as long as any other.

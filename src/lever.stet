@@ -7,9 +7,8 @@ part lever_lemmas
 
 import ./lever_rules {
   arm, force, is_hitch_slid, is_prediction, is_slid, is_transferred, is_unloaded, nearest, pairs,
-  position, share, total_position,
+  position, share, total_position, weighs_the_same,
 }
-import ./rules { weighs_the_same }
 import ./truck { Inches, Pounds, Run, Truck }
 
 // The two supports of a beam. Axles outside them keep their weights.

@@ -73,6 +73,10 @@ pub spec fn is_transferred(after: [Pounds], before: [Pounds], lever: Lever, poun
   }
 }
 
+pub spec fn weighs_the_same(a: Truck, b: Truck) -> Bool {
+  a.weights.size == b.weights.size and a.weights.sum() == b.weights.sum()
+}
+
 // Whether `after` is what this adjustment makes of `truck`.
 pub spec fn is_prediction(
   after: Truck,

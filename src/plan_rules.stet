@@ -1,8 +1,6 @@
 // Which plan a rig's verdict has to give. Claims are stated in these terms, which share no code
 // with the search.
 
-import ./bodies { Slider }
-import ./lever { Slide }
 import ./limits { Limits }
 import ./permits { Allowance }
 import ./plans { Plan, Steps }
@@ -11,14 +9,9 @@ import ./rig_rules {
   weight_of,
 }
 import ./rigs { Rig, Tractor }
-import ./rules { can_slide, is_legal }
+import ./rules { is_legal }
+import ./slider_rules { inches_of, is_back, is_on_holes }
 import ./truck { Truck }
-
-// Whether a slide is left out, or ends at one of this slider's holes.
-pub spec fn is_on_holes(slide: Slide?, slider: Slider?) -> Bool {
-  some(taken) = slide else return true
-  slider is some(holes) and can_slide(holes, :slide(taken))
-}
 
 pub spec fn can_do(rig: Rig, steps: Steps) -> Bool {
   steps.pieces_off <= rig.pieces.size
@@ -52,20 +45,6 @@ pub spec fn works(plan: Plan, truck: Truck, rig: Rig, limits: Limits, permit: [A
     and plan.pounds_off == weight_of(rig.pieces[..plan.steps.pieces_off])
     and plan.predicted.weights.sum() == truck.weights.sum() - plan.pounds_off
 }
-
-pub spec fn inches_of(slide: Slide?) -> Int {
-  if slide is some(taken) { taken.inches } else { 0 }
-}
-
-pub spec fn is_back(slide: Slide?) -> Bool { slide is some(taken) and taken.direction == :back }
-
-// Orders one slider's slides: none, then the shorter, and forward before back.
-pub spec fn slide_rank(slide: Slide?) -> Int {
-  2 * inches_of(slide) + if is_back(slide) { 1 } else { 0 }
-}
-
-// No slide has a rank of 2^32, so this shows that a walk through a slider's slides ends.
-pub spec fn ranks_left(slide: Slide?) -> Int { (1 << 32) - slide_rank(slide) }
 
 pub spec fn slide_count(steps: Steps) -> Int {
   (if steps.trailer is none { 0 } else { 1 }) + (if steps.fifth_wheel is none { 0 } else { 1 })

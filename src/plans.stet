@@ -2,15 +2,14 @@
 
 import ./checker { Checker }
 import ./lever { Slide }
+import ./lever_rules { weighs_the_same }
 import ./limits { Limits }
 import ./permits { Allowance }
-import ./plan_rules {
-  can_do, cannot_beat, is_on_holes, is_preferred, is_the_best, ranks_left, slide_rank, slides_give,
-  steps_give,
-}
+import ./plan_rules { can_do, cannot_beat, is_preferred, is_the_best, slides_give, steps_give }
 import ./rig_rules { carries_trailer, is_fifth_wheel_slid, leaves_kingpin_legal }
 import ./rigs { Rig }
-import ./rules { is_legal, weighs_the_same }
+import ./rules { is_legal }
+import ./slider_rules { is_on_holes, ranks_left, slide_rank }
 import ./truck { Truck }
 
 // What the driver is to do, in this order.

@@ -1,7 +1,7 @@
+import ./bodies { Slider }
 import ./limits { Row }
 import ./rigs { Tractor }
 import ./samples { allow, back, federal, forward, holes, piece, row, semi, taped, usual_rig }
-import ./bodies { Slider }
 
 fn steps(pieces_off: Size, trailer: Slide?, fifth_wheel: Slide?) -> Steps {
   Steps { pieces_off, trailer, fifth_wheel }

@@ -5,10 +5,9 @@ import ./checks { Check, NotCovered, are_the_checks, list_checks, passes, passin
 import ./lever { Adjustment, Direction, Lever, Shift, Slide }
 import ./limits { Limits }
 import ./permits { Allowance }
-import ./plan_rules { is_on_holes, ranks_left, slide_rank }
-import ./remedy_rules { are_the_best, rank, would_cure }
-import ./rules { can_make, can_shift, can_slide, cures }
-import ./truck { Inches, Pounds, Truck }
+import ./remedy_rules { are_the_best, can_make, can_shift, cures, rank, would_cure }
+import ./slider_rules { can_slide, is_on_holes, ranks_left, slide_rank }
+import ./truck { Pounds, Truck }
 
 // An adjustment that's enough by itself, and the weights and spacings that it should give.
 pub data Remedy { lever: Lever, adjustment: Adjustment, predicted: Truck }

@@ -1,14 +1,39 @@
-// Which remedies a verdict has to list. Claims are stated in these terms, which share no code with
-// the search.
+// What a remedy is, and which ones a verdict has to list. Claims are stated in these terms, which
+// share no code with the search.
 
-import ./bodies { Body }
+import ./bodies { Body, Cargo }
 import ./lever { Adjustment, Lever }
-import ./lever_rules { is_prediction }
+import ./lever_rules { is_prediction, weighs_the_same }
 import ./limits { Limits }
 import ./permits { Allowance }
 import ./remedies { Remedy }
-import ./rules { can_adjust, can_make, cures, is_legal }
+import ./rules { is_legal }
+import ./slider_rules { can_slide }
 import ./truck { Truck }
+
+pub spec fn can_shift(cargo: Cargo, adjustment: Adjustment) -> Bool {
+  :shift(shift) = adjustment else return false
+  pieces = if shift.direction == :forward { cargo.pieces_forward } else { cargo.pieces_back }
+  shift.inches == cargo.distance
+    and shift.pounds % cargo.piece == 0
+    and shift.pounds <= cargo.piece * pieces
+}
+
+pub spec fn can_adjust(body: Body, adjustment: Adjustment) -> Bool {
+  (body.slider is some(slider) and can_slide(slider, adjustment))
+    or (body.cargo is some(cargo) and can_shift(cargo, adjustment))
+}
+
+pub spec fn can_make(body: Body, remedy: Remedy) -> Bool {
+  remedy.lever == body.lever and can_adjust(body, remedy.adjustment)
+}
+
+// Whether a remedy's predicted truck is the one that its adjustment gives, and is legal.
+pub spec fn cures(remedy: Remedy, truck: Truck, limits: Limits, permit: [Allowance]) -> Bool {
+  is_prediction(remedy.predicted, truck, remedy.lever, remedy.adjustment)
+    and weighs_the_same(remedy.predicted, truck)
+    and is_legal(remedy.predicted, limits, permit)
+}
 
 // Whether an adjustment would make a truck legal.
 pub spec fn would_cure(

@@ -2,11 +2,11 @@
 
 import ./bodies { Slider }
 import ./lever { Lever, Slide, rearward }
+import ./lever_rules { weighs_the_same }
 import ./rig_rules {
   carries_trailer, inches_too_long, is_fifth_wheel_slid, is_taken_off, is_trailer_slid,
   leaves_kingpin_legal, weight_of,
 }
-import ./rules { weighs_the_same }
 import ./truck { Inches, Pounds, Run, Truck }
 
 // Its first axle steers, and its others drive. `pounds` is its own weight, without a trailer.

@@ -1,13 +1,9 @@
 // What it means for a truck to be legal. Claims are stated in these terms, which share no code with
 // the checks.
 
-import ./bodies { Body, Cargo, Slider }
 import ./checks { Excess, Limit }
-import ./lever { Adjustment }
-import ./lever_rules { is_prediction }
 import ./limits { LimitKind, Limits, Row }
 import ./permits { Allowance }
-import ./remedies { Remedy }
 import ./truck { Inches, Run, Truck }
 
 pub spec fn fits(row: Row, axle_count: Int, span: Int) -> Bool {
@@ -208,38 +204,4 @@ pub spec fn are_the_excesses(
         and excess.pounds_over == excess.weight - excess.limit.pounds
         and excess.pounds_over > 0
     }
-}
-
-pub spec fn can_slide(slider: Slider, adjustment: Adjustment) -> Bool {
-  :slide(slide) = adjustment else return false
-  holes = if slide.direction == :forward { slider.holes_forward } else { slider.holes_back }
-  slide.inches % slider.hole_spacing == 0 and slide.inches <= slider.hole_spacing * holes
-}
-
-pub spec fn can_shift(cargo: Cargo, adjustment: Adjustment) -> Bool {
-  :shift(shift) = adjustment else return false
-  pieces = if shift.direction == :forward { cargo.pieces_forward } else { cargo.pieces_back }
-  shift.inches == cargo.distance
-    and shift.pounds % cargo.piece == 0
-    and shift.pounds <= cargo.piece * pieces
-}
-
-pub spec fn can_adjust(body: Body, adjustment: Adjustment) -> Bool {
-  (body.slider is some(slider) and can_slide(slider, adjustment))
-    or (body.cargo is some(cargo) and can_shift(cargo, adjustment))
-}
-
-pub spec fn can_make(body: Body, remedy: Remedy) -> Bool {
-  remedy.lever == body.lever and can_adjust(body, remedy.adjustment)
-}
-
-pub spec fn weighs_the_same(a: Truck, b: Truck) -> Bool {
-  a.weights.size == b.weights.size and a.weights.sum() == b.weights.sum()
-}
-
-// Whether a remedy's predicted truck is the one that its adjustment gives, and is legal.
-pub spec fn cures(remedy: Remedy, truck: Truck, limits: Limits, permit: [Allowance]) -> Bool {
-  is_prediction(remedy.predicted, truck, remedy.lever, remedy.adjustment)
-    and weighs_the_same(remedy.predicted, truck)
-    and is_legal(remedy.predicted, limits, permit)
 }
