@@ -65,7 +65,7 @@ spec fn can_judge(truck: Truck, limits: Limits) -> Bool {
 }
 
 // Whether the run, row or body that a refusal names really has that fault.
-spec fn is_real(problem: Problem, truck: Truck, limits: Limits, bodies: [Body]) -> Bool {
+spec fn names_a_real_fault(problem: Problem, truck: Truck, limits: Limits, bodies: [Body]) -> Bool {
   match problem {
     :not_covered(run) =>
       run.last < truck.weights.size and not is_covered(truck.spacings, run, limits)
@@ -76,7 +76,7 @@ spec fn is_real(problem: Problem, truck: Truck, limits: Limits, bodies: [Body]) 
   }
 }
 
-spec fn is_tractors_fault(problem: Problem, truck: Truck, tractor: Tractor) -> Bool {
+spec fn names_the_tractors_fault(problem: Problem, truck: Truck, tractor: Tractor) -> Bool {
   count = tractor.axle_count
   (problem is :tractor_too_short and count < 2)
     or (problem is :tractor_too_long and count >= truck.weights.size)
@@ -85,7 +85,14 @@ spec fn is_tractors_fault(problem: Problem, truck: Truck, tractor: Tractor) -> B
       and tractor.pounds > truck.weights[..count].sum())
 }
 
-spec fn is_right(verdict: Verdict, truck: Truck, limits: Limits, permit: [Allowance]) -> Bool {
+// Whether a verdict has the truck's total and exactly its excesses, in order, and each remedy in it
+// cures them. A legal truck has neither.
+spec fn lists_excesses_and_cures(
+  verdict: Verdict,
+  truck: Truck,
+  limits: Limits,
+  permit: [Allowance],
+) -> Bool {
   verdict.total_weight == truck.weights.sum()
     and are_the_excesses(verdict.excesses, truck, limits, permit)
     and are_in_order(verdict.excesses)
@@ -98,8 +105,8 @@ spec fn is_right(verdict: Verdict, truck: Truck, limits: Limits, permit: [Allowa
 // can move. For a truck with no permit, pass an empty one.
 export fn judge(truck: Truck, limits: Limits, permit: [Allowance]) -> Verdict fails Problem {
   claim succeeds == can_judge(truck, limits)
-  claim if fails problem { is_real(problem, truck, limits, []) }
-  claim if succeeds { is_right(result, truck, limits, permit) }
+  claim if fails problem { names_a_real_fault(problem, truck, limits, []) }
+  claim if succeeds { lists_excesses_and_cures(result, truck, limits, permit) }
   claim if succeeds { result.groups == truck.groups(limits.group_spacing) }
   claim if succeeds {
     every remedy in result.remedies { is_within_reach(remedy, truck, limits.group_spacing) }
@@ -142,8 +149,8 @@ export fn judge_with_bodies(
 ) -> Verdict fails Problem {
   claim succeeds
     == (can_judge(truck, limits) and bodies.all(body => body.lever.rear.last < truck.weights.size))
-  claim if fails problem { is_real(problem, truck, limits, bodies) }
-  claim if succeeds { is_right(result, truck, limits, permit) }
+  claim if fails problem { names_a_real_fault(problem, truck, limits, bodies) }
+  claim if succeeds { lists_excesses_and_cures(result, truck, limits, permit) }
   claim if succeeds { result.groups == truck.groups(limits.group_spacing) }
   claim if succeeds {
     every remedy in result.remedies {
@@ -192,7 +199,8 @@ export fn judge_with_rig(truck: Truck, limits: Limits, permit: [Allowance], rig:
     fails Problem {
   claim succeeds == (can_judge(truck, limits) and carries_trailer(truck, rig.tractor))
   claim if fails problem {
-    is_real(problem, truck, limits, []) or is_tractors_fault(problem, truck, rig.tractor)
+    names_a_real_fault(problem, truck, limits, [])
+      or names_the_tractors_fault(problem, truck, rig.tractor)
   }
 
   claim if succeeds {

@@ -1,6 +1,6 @@
 // What a station can rely on, stated of the calls that it makes.
 
-import ./axles { judge, judge_with_bodies, judge_with_rig }
+import ./axles { Verdict, judge, judge_with_bodies, judge_with_rig }
 import ./src/bodies { Body, Slider }
 import ./src/lever { Adjustment, Slide }
 import ./src/lever_rules { weight_goes_one_way }
@@ -14,6 +14,12 @@ import ./src/rigs { Kingpin, Rig }
 import ./src/rules { is_overweight, local_limit }
 import ./src/truck { Inches, Run, Truck }
 
+// Makes either of the calls that give remedies, so that a claim can cover both.
+fn judge_either_way(truck: Truck, limits: Limits, permit: [Allowance], bodies: [Body]?) -> Verdict {
+  some(known) = bodies else return judge(truck, limits, permit)
+  judge_with_bodies(truck, limits, permit, known)
+}
+
 // A remedy's predicted truck gets a verdict, with the same total and no excess.
 pub fn remedy_passes_when_submitted_again(
   truck: Truck,
@@ -24,14 +30,7 @@ pub fn remedy_passes_when_submitted_again(
 ) -> Bool {
   claim result
 
-  first = (if bodies is some(known) {
-    judge_with_bodies(truck, limits, permit, known)
-  } else {
-    judge(truck, limits, permit)
-  }) catch _ {
-    return true
-  }
-
+  first = judge_either_way(truck, limits, permit, bodies) catch _ { return true }
   remedy = first.remedies.get(choice) else return true
   again = judge(remedy.predicted, limits, permit) catch _ { return false }
   again.excesses.is_empty() and again.total_weight == first.total_weight
@@ -50,14 +49,7 @@ pub fn remedy_moves_weight_the_right_way(
   require axle < truck.weights.size
   claim result
 
-  verdict = (if bodies is some(known) {
-    judge_with_bodies(truck, limits, permit, known)
-  } else {
-    judge(truck, limits, permit)
-  }) catch _ {
-    return true
-  }
-
+  verdict = judge_either_way(truck, limits, permit, bodies) catch _ { return true }
   Remedy { lever, adjustment, predicted } = verdict.remedies.get(choice) else return true
   proof weight_goes_one_way(predicted, truck, lever, adjustment, axle)
   unloads_rear = match adjustment {

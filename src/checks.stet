@@ -17,7 +17,13 @@ pub data NotCovered { axles: Run }
 // One run's limit. It depends on the spacings, and not on the weights.
 pub data Check { axles: Run, limit: Limit }
 
-spec fn is_right(check: Check, spacings: [Inches], limits: Limits, permit: [Allowance]) -> Bool {
+// Whether the tables cover a check's run, and its limit is the one that governs there.
+spec fn has_governing_limit(
+  check: Check,
+  spacings: [Inches],
+  limits: Limits,
+  permit: [Allowance],
+) -> Bool {
   is_covered(spacings, check.axles, limits)
     and governs(check.limit, spacings, check.axles, limits, permit)
 }
@@ -32,9 +38,10 @@ pub spec fn are_the_checks(
   limits: Limits,
   permit: [Allowance],
 ) -> Bool {
-  (every check in checks { is_right(check, spacings, limits, permit) }) and every run: Run {
-    if run.last <= spacings.size { has_run(checks, run) }
-  }
+  (every check in checks { has_governing_limit(check, spacings, limits, permit) })
+    and every run: Run {
+      if run.last <= spacings.size { has_run(checks, run) }
+    }
 }
 
 pub spec fn are_sorted(checks: [Check]) -> Bool {
@@ -62,7 +69,7 @@ pub fn list_checks(truck: Truck, limits: Limits, permit: [Allowance]) -> List<Ch
 
   var checks = List<Check>()
   for first in 0..truck.weights.size {
-    invariant every check in checks { is_right(check, truck.spacings, limits, permit) }
+    invariant every check in checks { has_governing_limit(check, truck.spacings, limits, permit) }
     invariant are_sorted(checks) and every check in checks { check.axles.first < first }
 
     for last in first..truck.weights.size {
