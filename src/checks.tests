@@ -1,10 +1,10 @@
-import ./samples { allow, federal, run, semi }
+import ./samples { allow, run, sample_limits, semi }
 
 fn excesses_of(truck: Truck, limits: Limits, permit: [Allowance]) -> List<Excess> {
   find_excesses(truck, list_checks(truck, limits, permit))
 }
 
-fn describe(truck: Truck, limits: Limits = federal(), permit: [Allowance] = []) -> Text {
+fn describe(truck: Truck, limits: Limits = sample_limits(), permit: [Allowance] = []) -> Text {
   lines = excesses_of(truck, limits, permit).map(excess => {
     Excess { axles, limit, pounds_over, .. } = excess
     "{axles.first}-{axles.last} {pounds_over} over {limit.kind} {limit.pounds}"
@@ -18,7 +18,7 @@ test "a semi that's exactly at every limit passes" {
 }
 
 test "one pound over is an excess" {
-  expect excesses_of(semi([11_000, 17_000, 17_000, 17_001, 17_000]), federal(), []) == [
+  expect excesses_of(semi([11_000, 17_000, 17_000, 17_001, 17_000]), sample_limits(), []) == [
     Excess {
       axles: run(3, 4),
       weight: 34_001,
@@ -41,7 +41,7 @@ test "a run that cuts across groups is checked too" {
 }
 
 test "the front axle has its own limit" {
-  limits = Limits { ..federal(), steer_axle: 12_000 }
+  limits = Limits { ..sample_limits(), steer_axle: 12_000 }
   truck = Truck { weights: [13_000, 20_500], spacings: [200] }
   expect describe(truck, limits) == "0-0 1000 over steer_axle 12000, 1-1 500 over axle 20000"
 }
@@ -49,8 +49,10 @@ test "the front axle has its own limit" {
 test "a run that breaks two limits is stated once, against the lower" {
   truck = semi([20_000, 15_500, 15_500, 17_000, 17_000])
   expect describe(truck) == "0-4 5000 over gross 80000"
-  expect describe(truck, Limits { ..federal(), gross: 90_000 }) == "0-4 1000 over bridge 84000"
-  expect describe(truck, Limits { ..federal(), gross: 84_000 }) == "0-4 1000 over bridge 84000"
+  expect describe(truck, Limits { ..sample_limits(), gross: 90_000 })
+    == "0-4 1000 over bridge 84000"
+  expect describe(truck, Limits { ..sample_limits(), gross: 84_000 })
+    == "0-4 1000 over bridge 84000"
 }
 
 test "a truck that the tables don't cover isn't passed" {
@@ -60,7 +62,7 @@ test "a truck that the tables don't cover isn't passed" {
 
 test "the heaviest axles are added exactly" {
   truck = Truck { weights: [2_147_483_647, 2_147_483_647], spacings: [2_147_483_647] }
-  expect excesses_of(truck, federal(), [])[1].pounds_over == 4_294_887_294
+  expect excesses_of(truck, sample_limits(), [])[1].pounds_over == 4_294_887_294
 }
 
 test "a gross permit leaves the bridge and group limits in force" {
@@ -79,12 +81,12 @@ test "a gross permit leaves the bridge and group limits in force" {
 
 test "an excess over a permit is measured from the permit's figure" {
   truck = semi([10_000, 15_000, 15_000, 19_000, 19_000])
-  [excess] = excesses_of(truck, federal(), [allow(:group, 36_000)]) else panic("one excess")
+  [excess] = excesses_of(truck, sample_limits(), [allow(:group, 36_000)]) else panic("one excess")
   expect excess.limit == Limit { kind: :group, pounds: 36_000, is_from_permit: true }
   expect excess.pounds_over == 2000
 }
 
 test "a permit doesn't stand in for a missing table" {
-  limits = Limits { ..federal(), bridge_table: [] }
+  limits = Limits { ..sample_limits(), bridge_table: [] }
   expect describe(semi([1, 1, 1, 1, 1]), limits, [allow(:bridge, 90_000)]) fails NotCovered { .. }
 }

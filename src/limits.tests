@@ -1,12 +1,12 @@
-import ./samples { federal, row, run, semi }
+import ./samples { row, run, sample_limits, semi }
 
 fn limit_on(spacings: [Inches], axles: Run, kind: LimitKind) -> Pounds? {
-  federal().on(Truck { weights: List.filled(spacings.size + 1, 1), spacings }, axles, kind)
+  sample_limits().on(Truck { weights: List.filled(spacings.size + 1, 1), spacings }, axles, kind)
 }
 
 test "each kind of limit applies only to its own runs" {
   truck = semi([1, 1, 1, 1, 1])
-  limits = federal()
+  limits = sample_limits()
   for (axles, kinds) in [
     (run(0, 0), "steer_axle"),
     (run(4, 4), "axle"),
@@ -33,9 +33,10 @@ test "a row applies from exactly its span" {
   expect limit_on([54, 54], run(0, 2), :bridge) == 42_500
 }
 
-test "a long tridem's group limit equals its bridge limit" {
+test "both of the sample tables apply to a long tridem, and their rows for it agree" {
   spacings: List<Inches> = [each(49, 54, 96), each(48, 96)]
-  expect limit_on(spacings, run(0, 2), :group) == limit_on(spacings, run(0, 2), :bridge)
+  group = limit_on(spacings, run(0, 2), :group)
+  expect group is not none and group == limit_on(spacings, run(0, 2), :bridge)
 }
 
 test "a pair within a tridem has the tandem limit" {

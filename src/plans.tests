@@ -1,13 +1,18 @@
 import ./bodies { Slider }
 import ./limits { Row }
 import ./rigs { Tractor }
-import ./samples { allow, back, federal, forward, holes, piece, row, semi, taped, usual_rig }
+import ./samples { allow, back, forward, holes, piece, row, sample_limits, semi, taped, usual_rig }
 
 fn steps(pieces_off: Size, trailer: Slide?, fifth_wheel: Slide?) -> Steps {
   Steps { pieces_off, trailer, fifth_wheel }
 }
 
-fn plan(truck: Truck, rig: Rig, limits: Limits = federal(), permit: [Allowance] = []) -> Steps? {
+fn plan(
+  truck: Truck,
+  rig: Rig,
+  limits: Limits = sample_limits(),
+  permit: [Allowance] = [],
+) -> Steps? {
   find_plan(truck, rig, limits, permit)?.steps
 }
 
@@ -40,7 +45,7 @@ test "a count of pieces that can't come off doesn't rule out a larger one" {
     pieces,
   }
 
-  expect find_plan(truck, rig, federal(), []) == Plan {
+  expect find_plan(truck, rig, sample_limits(), []) == Plan {
     steps: steps(2, none, none),
     pounds_off: 10_000,
     predicted: Truck { ..truck, weights: [9000, 3000, 13_000] },
@@ -57,7 +62,7 @@ fn plan_for_gaps(changes: [Int], slider: Slider?, fifth_wheel: Slider?) -> Steps
 
   truck = Truck { weights: [9000, 9000, 9000], spacings: [500, 100] }
   rig = Rig { tractor: Tractor { axle_count: 2, pounds: 9000 }, slider, fifth_wheel, pieces: [] }
-  plan(truck, rig, Limits { ..federal(), group_spacing: 1, bridge_table })
+  plan(truck, rig, Limits { ..sample_limits(), group_spacing: 1, bridge_table })
 }
 
 test "one long slide is better than two short ones" {
@@ -135,7 +140,7 @@ test "the most holes don't slow a search that has a short plan" {
 test "a plan is found among more spacings than the search remembers" {
   // The gap grows by an inch at a time, and only the last hole makes it long enough.
   bridge_table: List<Row> = [row(2, 0, 1), row(2, 3000, 99_000), row(3, 0, 99_000)]
-  limits = Limits { ..federal(), bridge_table }
+  limits = Limits { ..sample_limits(), bridge_table }
   truck = Truck { weights: [9000, 9000, 9000], spacings: [3000, 100] }
   tractor = Tractor { axle_count: 2, pounds: 9000 }
   rig = Rig { tractor, slider: holes(1, 0, 2900), fifth_wheel: none, pieces: [] }

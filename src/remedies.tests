@@ -1,4 +1,4 @@
-import ./samples { allow, federal, semi, shift, slide, trailer }
+import ./samples { allow, sample_limits, semi, shift, slide, trailer }
 
 fn slider(holes_forward: u16, holes_back: u16) -> Body {
   Body {
@@ -17,7 +17,7 @@ fn pallets(pieces_forward: u16, pieces_back: u16) -> Body {
 fn suggest(
   truck: Truck,
   body: Body,
-  limits: Limits = federal(),
+  limits: Limits = sample_limits(),
   permit: [Allowance] = [],
 ) -> List<Adjustment> {
   checks = list_checks(truck, limits, permit)
@@ -64,8 +64,9 @@ test "a slide that cures a tandem and overloads a bridge isn't suggested" {
 }
 
 test "a slide to where the tables stop isn't suggested" {
-  bridge_table = federal().bridge_table.filter(row => row.axle_count != 5 or row.min_span >= 696)
-  expect suggest(nose_heavy(), slider(8, 8), Limits { ..federal(), bridge_table }).is_empty()
+  bridge_table =
+    sample_limits().bridge_table.filter(row => row.axle_count != 5 or row.min_span >= 696)
+  expect suggest(nose_heavy(), slider(8, 8), Limits { ..sample_limits(), bridge_table }).is_empty()
 }
 
 test "nothing cures a truck that's over its gross limit" {

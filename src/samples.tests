@@ -59,9 +59,9 @@ fn bridge_formula(axle_count: Int, feet: Int) -> Pounds {
   500 * ((2 * feet * axle_count + axle_count - 2) / (2 * (axle_count - 1)) + 12 * axle_count + 36)
 }
 
-// The US Interstate limits, for up to nine axles. These round a span down to whole feet, where the
-// station's, in hosts/c/federal.c, go by the nearest foot.
-pub fn federal() -> Limits {
+// Limits for up to nine axles, which are like the US Interstate's but round a span down to whole
+// feet. They aren't the station's federal tables, which test/c/test_federal.c tests.
+pub fn sample_limits() -> Limits {
   var group_table = List<Row>(), bridge_table = List<Row>()
   for axle_count in 2..=9 {
     group_table.extend([row(axle_count, 0, 20_000), row(axle_count, 41, 34_000)])
