@@ -2,7 +2,7 @@
 // functions. Its numbers are small, so that ties and exact limits are common.
 
 import random
-import ../axles { judge, judge_with_bodies, judge_with_rig }
+import ../axles { RigVerdict, judge, judge_with_bodies, judge_with_rig }
 import ../src/bodies { Body, Cargo, Slider }
 import ../src/checks { Excess, Limit }
 import ../src/lever { Adjustment, Direction, Lever, Slide }
@@ -218,12 +218,13 @@ fn draw_body(edit rng: random.Rng, axle_count: Int) -> Body {
   }
 }
 
-// Lists the steps that can be taken each way, with the shortest first, and forward before back.
-fn steps(forward: Int, back: Int) -> List<(Int, Direction)> {
+// Lists each count of holes or pieces that can go each way, with the smallest first, and forward
+// before back.
+fn counts_each_way(forward: Int, back: Int) -> List<(Int, Direction)> {
   all = List.filled_by(forward, i => (i + 1, Direction.forward))
     + List.filled_by(back, i => (i + 1, Direction.back))
 
-  all.sorted_by(step => step.0)
+  all.sorted_by(choice => choice.0)
 }
 
 // Returns the distance between the supports' centers, as a numerator and a denominator.
@@ -237,6 +238,14 @@ fn arm(at: [Int], lever: Lever) -> (Int, Int) {
   }
 
   (sum, pairs)
+}
+
+// Returns the whole number that's closest to a fraction, or the even one of two.
+fn nearest_pound(numerator: Int, denominator: Int) -> Int {
+  roughly = numerator / denominator
+  [roughly - 1, roughly, roughly + 1].min_by(
+    pounds => ((pounds * denominator - numerator).abs(), pounds.abs() % 2)
+  ) else panic("three choices")
 }
 
 // Deals out one pound at a time, starting from a support's last axle.
@@ -265,10 +274,7 @@ fn expected_truck(truck: Truck, lever: Lever, adjustment: Adjustment) -> Truck? 
   (new_arm, _) = arm(at, lever)
   on_rear = truck.weights[lever.rear.first..lever.rear.last + 1].sum()
   load = on_rear * old_arm + cargo_moment * pairs
-  roughly = load / new_arm - on_rear
-  gained = [roughly - 1, roughly, roughly + 1].min_by(
-    pounds => (((on_rear + pounds) * new_arm - load).abs(), pounds.abs() % 2)
-  ) else panic("three choices")
+  gained = nearest_pound(load - on_rear * new_arm, new_arm)
 
   var changed = truck.weights.map(weight => Int(weight)), weights = List<Pounds>()
   deal(edit changed, lever.front, -gained)
@@ -281,12 +287,12 @@ fn expected_truck(truck: Truck, lever: Lever, adjustment: Adjustment) -> Truck? 
 fn options(body: Body) -> List<List<Adjustment>> {
   var lists = List<List<Adjustment>>()
   if body.slider is some(slider) {
-    holes = steps(slider.holes_forward, slider.holes_back)
+    holes = counts_each_way(slider.holes_forward, slider.holes_back)
     lists.push(holes.map(((n, way)) => slide(way, n * slider.hole_spacing)))
   }
 
   if body.cargo is some(cargo) {
-    pieces = steps(cargo.pieces_forward, cargo.pieces_back)
+    pieces = counts_each_way(cargo.pieces_forward, cargo.pieces_back)
     lists.push(pieces.map(((n, way)) => shift(way, cargo.distance, n * cargo.piece)))
   }
 
@@ -406,13 +412,18 @@ fn draw_rig(edit rng: random.Rng, truck: Truck) -> Rig {
   }
 }
 
-// Returns the force that comes closest to balancing a moment, or the even one of two.
+// Returns none if the truck is too short for a tractor and a trailer, or the tables don't cover it.
+fn draw_semi(edit rng: random.Rng) -> (Case, Rig)? {
+  case = draw_case(edit rng)
+  if case.truck.weights.size < 3 or expected_excesses(case) is none { return none }
+  rig = draw_rig(edit rng, case.truck)
+  (case, rig)
+}
+
+// Returns the force that comes closest to balancing a moment.
 fn balance(moment: Int, truck: Truck, lever: Lever) -> Int {
   (length, pairs) = arm(positions(truck), lever)
-  roughly = moment * pairs / length
-  [roughly - 1, roughly, roughly + 1].min_by(
-    pounds => ((pounds * length - moment * pairs).abs(), pounds.abs() % 2)
-  ) else panic("three choices")
+  nearest_pound(moment * pairs, length)
 }
 
 // Returns none if no step may leave a truck like this.
@@ -477,6 +488,11 @@ fn passes_tape(truck: Truck, rig: Rig, after: Truck, wheel_stop: Int) -> Bool {
   0 < after.spacings.sum() - pin_position <= kingpin.limit
 }
 
+fn expected_overlength(rig: Rig) -> Int {
+  some(kingpin) = rig.kingpin else return 0
+  max(kingpin.distance - kingpin.limit, 0)
+}
+
 // Sorts all that the rig can do, and returns the first that works.
 fn expected_plan(case: Case, rig: Rig) -> Plan? {
   if is_legal(case, case.truck) and passes_tape(case.truck, rig, case.truck, 0) { return none }
@@ -502,20 +518,23 @@ fn expected_plan(case: Case, rig: Rig) -> Plan? {
   none
 }
 
+// Returns the library's verdict on a rig, which has to be the model's.
+fn compare_rig_verdict(case: Case, rig: Rig) -> RigVerdict {
+  verdict = judge_with_rig(case.truck, case.limits, case.permit, rig)
+  expect verdict.excesses == expected_excesses(case) and verdict.plan == expected_plan(case, rig)
+  expect (verdict.overlength else 0) == expected_overlength(rig)
+  verdict
+}
+
 test "a rig gets the first plan that the model passes" {
   set_time_limit(120s)
   var rng = random.new(5), hopeless = 0, shapes = Set<(Bool, Direction?, Direction?)>()
   for _ in 0..2000 {
-    case = draw_case(edit rng)
-    if case.truck.weights.size < 3 { continue }
-    excesses = expected_excesses(case) else continue
-
-    rig = draw_rig(edit rng, case.truck)
-    verdict = judge_with_rig(case.truck, case.limits, case.permit, rig)
-    expect verdict.excesses == excesses and verdict.plan == expected_plan(case, rig)
+    (case, rig) = draw_semi(edit rng) else continue
+    verdict = compare_rig_verdict(case, rig)
     if verdict.plan?.steps is some(taken) {
       shapes.add((taken.pieces_off > 0, taken.trailer?.direction, taken.fifth_wheel?.direction))
-    } else if not excesses.is_empty() {
+    } else if not verdict.excesses.is_empty() {
       hopeless += 1
     }
   }
@@ -528,19 +547,11 @@ test "a rig with a kingpin distance gets the model's overlength and plan" {
   set_time_limit(120s)
   var rng = random.new(6), shortened = 0, changed = 0, lost = 0
   for _ in 0..2000 {
-    case = draw_case(edit rng)
-    if case.truck.weights.size < 3 { continue }
-    excesses = expected_excesses(case) else continue
-
-    untaped = draw_rig(edit rng, case.truck)
+    (case, untaped) = draw_semi(edit rng) else continue
     distance = draw(edit rng, 1, 10)
     limit = draw(edit rng, 1, 10)
-    rig = taped(distance, limit, untaped)
-    verdict = judge_with_rig(case.truck, case.limits, case.permit, rig)
-    expect verdict.excesses == excesses and verdict.plan == expected_plan(case, rig)
-    expect (verdict.overlength else 0) == max(distance - limit, 0)
-
-    if excesses.is_empty() and verdict.plan is not none { shortened += 1 }
+    verdict = compare_rig_verdict(case, taped(distance, limit, untaped))
+    if verdict.excesses.is_empty() and verdict.plan is not none { shortened += 1 }
     before = judge_with_rig(case.truck, case.limits, case.permit, untaped).plan else continue
     if verdict.plan is none { lost += 1 } else if verdict.plan != before { changed += 1 }
   }
