@@ -1,69 +1,26 @@
-// Compares verdicts, remedies and plans with a slow, plain model, which calls none of the library's
-// functions. Its numbers are small, so that ties and exact limits are common.
+// A slow, plain model of verdicts, remedies and plans, which calls none of the library's functions.
+// against_model.tests compares the library with it.
 
-import random
-import ../axles { RigVerdict, judge, judge_with_bodies, judge_with_rig }
 import ../src/bodies { Body, Cargo, Slider }
 import ../src/checks { Excess, Limit }
 import ../src/lever { Adjustment, Direction, Lever, Slide }
-import ../src/limits { LimitKind, Limits, TandemException }
+import ../src/limits { LimitKind, Limits }
 import ../src/permits { Allowance, Scope }
 import ../src/plans { Plan, Steps }
 import ../src/remedies { Remedy }
 import ../src/rigs { Rig, Tractor }
-import ../src/samples { allow, holes, piece, row, run, shift, slide, taped }
+import ../src/samples { run, shift, slide }
 import ../src/truck { Inches, Pounds, Run, Truck }
 
-data Case { truck: Truck, limits: Limits, permit: List<Allowance> }
-
-fn draw(edit rng: random.Rng, low: Int, high: Int) -> Int { low + rng.below(high - low + 1) }
-
-fn draw_case(edit rng: random.Rng) -> Case {
-  count = draw(edit rng, 1, 6)
-  weights: List<Pounds> = List.filled_by(count, _ => draw(edit rng, 8, 22))
-  spacings: List<Inches> = List.filled_by(count - 1, _ => [3, 4, 5, 12, 20][rng.below(5)])
-
-  var limits = Limits {
-    steer_axle: draw(edit rng, 15, 22),
-    axle: draw(edit rng, 18, 24),
-    group_spacing: 4,
-    group_table: [],
-    bridge_table: [],
-    two_tandems: if rng.below(4) > 0 { TandemException { min_span: 19, pounds: 75 } } else { none },
-    gross: count * draw(edit rng, 15, 20),
-  }
-
-  for axles in 2..=6 {
-    for span in [0, 4, 8, 20, 28] {
-      if rng.below(3) == 0 {
-        limits.group_table.push(row(axles, span, axles * draw(edit rng, 15, 19)))
-      }
-
-      if rng.below(20) > 0 {
-        limits.bridge_table.push(row(axles, span, axles * draw(edit rng, 16, 20)))
-      }
-    }
-  }
-
-  rng.shuffle(edit limits.group_table)
-  rng.shuffle(edit limits.bridge_table)
-  permit = List.filled_by(rng.below(4), _ => {
-    first = rng.below(4)
-    size = draw(edit rng, 1, 4)
-    scope = [Scope.only(run(first, first + size - 1)), :axle_count(size), :every_run][rng.below(3)]
-    allow(LimitKind.all[rng.below(5)], size * draw(edit rng, 16, 24), scope)
-  })
-
-  Case { truck: Truck { weights, spacings }, limits, permit }
-}
+pub data Case { truck: Truck, limits: Limits, permit: List<Allowance> }
 
 // Returns each axle's distance from the front one.
-fn positions(truck: Truck) -> List<Int> {
+pub fn positions(truck: Truck) -> List<Int> {
   List.filled_by(truck.weights.size, axle => truck.spacings[..axle].sum())
 }
 
 // Returns the number of each axle's group.
-fn group_numbers(case: Case) -> List<Int> {
+pub fn group_numbers(case: Case) -> List<Int> {
   List.filled_by(case.truck.weights.size, axle => {
     case.truck.spacings[..axle].count(gap => gap > case.limits.group_spacing)
   })
@@ -106,7 +63,7 @@ fn local_limits(case: Case, first: Int, last: Int) -> List<(LimitKind, Int)> {
 }
 
 // Returns none if the tables leave a run out.
-fn expected_excesses(case: Case) -> List<Excess>? {
+pub fn expected_excesses(case: Case) -> List<Excess>? {
   var excesses = List<Excess>()
   for first in 0..case.truck.weights.size {
     for last in first..case.truck.weights.size {
@@ -140,82 +97,8 @@ fn expected_excesses(case: Case) -> List<Excess>? {
   excesses
 }
 
-fn is_legal(case: Case, truck: Truck) -> Bool {
+pub fn is_legal(case: Case, truck: Truck) -> Bool {
   expected_excesses(Case { ..case, truck }) is some(excesses) and excesses.is_empty()
-}
-
-// Physics says that the truck's moment about its front axle changes only by the cargo that moved.
-// Rounding can misplace under a pound at each axle of the supports.
-fn keeps_balance(truck: Truck, remedy: Remedy) -> Bool {
-  [before, after] = [truck, remedy.predicted].map(each => {
-    List.filled_by(each.weights.size, axle => each.weights[axle] * positions(each)[axle]).sum()
-  }) else panic("two trucks")
-
-  moved = match remedy.adjustment {
-    :slide(_) => 0
-    :shift(cargo) => cargo.pounds * cargo.inches * if cargo.direction == :back { 1 } else { -1 }
-  }
-
-  Lever { front, rear } = remedy.lever
-  at = positions(remedy.predicted)
-  slack = (at[rear.last] - at[front.first]) / 2
-    + (at[front.last] - at[front.first]) * (front.last - front.first)
-    + (at[rear.last] - at[rear.first]) * (rear.last - rear.first)
-
-  (after - before - moved).abs() <= slack
-}
-
-test "verdicts agree with the model" {
-  set_time_limit(120s)
-  var rng = random.new(1), legal = 0, refused = 0, remedies = 0, kinds = Set<(LimitKind, Bool)>()
-  for _ in 0..3000 {
-    case = draw_case(edit rng)
-    expected = expected_excesses(case) else {
-      expect judge(case.truck, case.limits, case.permit) fails :not_covered(_)
-      refused += 1
-      continue
-    }
-
-    verdict = judge(case.truck, case.limits, case.permit)
-    expect verdict.excesses == expected
-    numbers = verdict.groups.flat_map(
-      group => List.filled(
-        group.axles.last - group.axles.first + 1,
-        verdict.groups.find(group) else -1,
-      )
-    )
-    expect numbers == group_numbers(case)
-    for remedy in verdict.remedies {
-      expect is_legal(case, remedy.predicted) and keeps_balance(case.truck, remedy)
-      expect remedy.predicted.weights.sum() == case.truck.weights.sum()
-    }
-
-    if expected.is_empty() { legal += 1 }
-    remedies += verdict.remedies.size
-    for excess in expected { kinds.add((excess.limit.kind, excess.limit.is_from_permit)) }
-  }
-
-  // The cases have to reach every outcome.
-  expect legal > 100 and refused > 10 and remedies > 100 and kinds.size == 10
-}
-
-fn draw_body(edit rng: random.Rng, axle_count: Int) -> Body {
-  front_last = rng.below(axle_count - 1)
-  rear_first = draw(edit rng, front_last + 1, axle_count - 1)
-  [a, b, c, d] = List.filled_by(4, _ => u16(rng.below(7))) else panic("four numbers")
-  Body {
-    lever: Lever {
-      front: run(draw(edit rng, 0, front_last), front_last),
-      rear: run(rear_first, draw(edit rng, rear_first, axle_count - 1)),
-    },
-    slider: Slider { hole_spacing: draw(edit rng, 1, 2), holes_forward: a, holes_back: b },
-    cargo: Cargo {
-      piece: draw(edit rng, 1, 3),
-      distance: draw(edit rng, 3, 20),
-      pieces_forward: c,
-      pieces_back: d,
-    },
-  }
 }
 
 // Lists each count of holes or pieces that can go each way, with the smallest first, and forward
@@ -255,7 +138,7 @@ fn deal(edit weights: List<Int>, support: Run, pounds: Int) {
   }
 }
 
-fn expected_truck(truck: Truck, lever: Lever, adjustment: Adjustment) -> Truck? {
+pub fn expected_truck(truck: Truck, lever: Lever, adjustment: Adjustment) -> Truck? {
   var at = positions(truck), cargo_moment = 0
   match adjustment {
     :slide(axles) => for axle in lever.rear.first..=lever.rear.last {
@@ -284,7 +167,7 @@ fn expected_truck(truck: Truck, lever: Lever, adjustment: Adjustment) -> Truck? 
 }
 
 // Lists a body's slides, and then its shifts, each in the order that they're preferred.
-fn options(body: Body) -> List<List<Adjustment>> {
+pub fn options(body: Body) -> List<List<Adjustment>> {
   var lists = List<List<Adjustment>>()
   if body.slider is some(slider) {
     holes = counts_each_way(slider.holes_forward, slider.holes_back)
@@ -308,51 +191,13 @@ fn first_remedy(case: Case, lever: Lever, adjustments: [Adjustment]) -> Remedy? 
   none
 }
 
-fn expected_remedies(case: Case, bodies: [Body]) -> List<Remedy> {
+pub fn expected_remedies(case: Case, bodies: [Body]) -> List<Remedy> {
   if is_legal(case, case.truck) { return [] }
   bodies.flat_map(body => options(body).filter_map(list => first_remedy(case, body.lever, list)))
 }
 
-test "the library's lever predicts what the model's does" {
-  var rng = random.new(3), predicted = 0, impossible = 0
-  for _ in 0..1000 {
-    truck = draw_case(edit rng).truck
-    if truck.weights.size < 2 { continue }
-    body = draw_body(edit rng, truck.weights.size)
-    for adjustments in options(body) {
-      for adjustment in adjustments {
-        expected = expected_truck(truck, body.lever, adjustment)
-        expect body.lever.predict(truck, adjustment) == expected
-        if expected is none { impossible += 1 } else { predicted += 1 }
-      }
-    }
-  }
-
-  expect predicted > 1000 and impossible > 1000
-}
-
-test "each body gets the smallest remedies that the model passes, in order" {
-  var rng = random.new(2), slides = 0, shifts = 0, for_several_bodies = 0
-  for _ in 0..3000 {
-    case = draw_case(edit rng)
-    if case.truck.weights.size < 2 or expected_excesses(case) is none { continue }
-
-    bodies = List.filled_by(draw(edit rng, 1, 3), _ => draw_body(edit rng, case.truck.weights.size))
-    remedies = judge_with_bodies(case.truck, case.limits, case.permit, bodies).remedies
-    expect remedies == expected_remedies(case, bodies)
-    for remedy in remedies {
-      expect is_legal(case, remedy.predicted) and keeps_balance(case.truck, remedy)
-      if remedy.adjustment is :slide(_) { slides += 1 } else { shifts += 1 }
-    }
-
-    if remedies.size > 2 { for_several_bodies += 1 }
-  }
-
-  expect slides > 50 and shifts > 50 and for_several_bodies > 10
-}
-
 // Follows NOTES.md. It leaves out shifts of over twice the truck's weight, which would tip it.
-fn guessed_body(case: Case) -> Body? {
+pub fn guessed_body(case: Case) -> Body? {
   Truck { weights, spacings } = case.truck
   numbers = group_numbers(case)
   gap = try List.filled_by(spacings.size, at => at).last_where(at => {
@@ -378,46 +223,6 @@ fn guessed_body(case: Case) -> Body? {
       pieces_back: pieces,
     },
   }
-}
-
-test "judge suggests the remedies of the body that the model guesses" {
-  var rng = random.new(4), slides = 0, shifts = 0
-  for _ in 0..2000 {
-    case = draw_case(edit rng)
-    if expected_excesses(case) is none { continue }
-
-    bodies: List<Body> = if guessed_body(case) is some(body) { [body] } else { [] }
-    remedies = judge(case.truck, case.limits, case.permit).remedies
-    expect remedies == expected_remedies(case, bodies)
-    for remedy in remedies {
-      if remedy.adjustment is :slide(_) { slides += 1 } else { shifts += 1 }
-    }
-  }
-
-  expect slides > 10 and shifts > 50
-}
-
-fn draw_slider(edit rng: random.Rng) -> Slider? {
-  if rng.below(6) == 0 { return none }
-  holes(draw(edit rng, 1, 3), u16(rng.below(4)), u16(rng.below(4)))
-}
-
-fn draw_rig(edit rng: random.Rng, truck: Truck) -> Rig {
-  axle_count = draw(edit rng, 2, truck.weights.size - 1)
-  Rig {
-    tractor: Tractor { axle_count, pounds: draw(edit rng, 1, truck.weights[..axle_count].sum()) },
-    slider: draw_slider(edit rng),
-    fifth_wheel: draw_slider(edit rng),
-    pieces: List.filled_by(rng.below(5), _ => piece(draw(edit rng, 1, 6), rng.below(30))),
-  }
-}
-
-// Returns none if the truck is too short for a tractor and a trailer, or the tables don't cover it.
-fn draw_semi(edit rng: random.Rng) -> (Case, Rig)? {
-  case = draw_case(edit rng)
-  if case.truck.weights.size < 3 or expected_excesses(case) is none { return none }
-  rig = draw_rig(edit rng, case.truck)
-  (case, rig)
 }
 
 // Returns the force that comes closest to balancing a moment.
@@ -488,13 +293,13 @@ fn passes_tape(truck: Truck, rig: Rig, after: Truck, wheel_stop: Int) -> Bool {
   0 < after.spacings.sum() - pin_position <= kingpin.limit
 }
 
-fn expected_overlength(rig: Rig) -> Int {
+pub fn expected_overlength(rig: Rig) -> Int {
   some(kingpin) = rig.kingpin else return 0
   max(kingpin.distance - kingpin.limit, 0)
 }
 
 // Sorts all that the rig can do, and returns the first that works.
-fn expected_plan(case: Case, rig: Rig) -> Plan? {
+pub fn expected_plan(case: Case, rig: Rig) -> Plan? {
   if is_legal(case, case.truck) and passes_tape(case.truck, rig, case.truck, 0) { return none }
   var all = List<(Int, Int, Int)>()
   for count in 0..=rig.pieces.size {
@@ -516,46 +321,4 @@ fn expected_plan(case: Case, rig: Rig) -> Plan? {
   }
 
   none
-}
-
-// Returns the library's verdict on a rig, which has to be the model's.
-fn compare_rig_verdict(case: Case, rig: Rig) -> RigVerdict {
-  verdict = judge_with_rig(case.truck, case.limits, case.permit, rig)
-  expect verdict.excesses == expected_excesses(case) and verdict.plan == expected_plan(case, rig)
-  expect (verdict.overlength else 0) == expected_overlength(rig)
-  verdict
-}
-
-test "a rig gets the first plan that the model passes" {
-  set_time_limit(120s)
-  var rng = random.new(5), hopeless = 0, shapes = Set<(Bool, Direction?, Direction?)>()
-  for _ in 0..2000 {
-    (case, rig) = draw_semi(edit rng) else continue
-    verdict = compare_rig_verdict(case, rig)
-    if verdict.plan?.steps is some(taken) {
-      shapes.add((taken.pieces_off > 0, taken.trailer?.direction, taken.fifth_wheel?.direction))
-    } else if not verdict.excesses.is_empty() {
-      hopeless += 1
-    }
-  }
-
-  // The cases have to reach every mix of steps and directions.
-  expect hopeless > 100 and shapes.size == 17
-}
-
-test "a rig with a kingpin distance gets the model's overlength and plan" {
-  set_time_limit(120s)
-  var rng = random.new(6), shortened = 0, changed = 0, lost = 0
-  for _ in 0..2000 {
-    (case, untaped) = draw_semi(edit rng) else continue
-    distance = draw(edit rng, 1, 10)
-    limit = draw(edit rng, 1, 10)
-    verdict = compare_rig_verdict(case, taped(distance, limit, untaped))
-    if verdict.excesses.is_empty() and verdict.plan is not none { shortened += 1 }
-    before = judge_with_rig(case.truck, case.limits, case.permit, untaped).plan else continue
-    if verdict.plan is none { lost += 1 } else if verdict.plan != before { changed += 1 }
-  }
-
-  // The limit has to call for some plans, change some and rule some out.
-  expect shortened > 20 and changed > 20 and lost > 20
 }
