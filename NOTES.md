@@ -29,7 +29,6 @@
 - If several limits on a run are equally low, the excess is against an axle limit, then group, bridge and gross.
 - A table row applies from exactly its span, with no rounding to feet, and the longest row covers all greater
   spans. Rows that repeat are fine, unless they disagree.
-- A group's limits also apply to the shorter runs inside it.
 - The exception for two tandems only raises a bridge limit, and only for two whole groups of two axles.
 - If several allowances name the same limit, the highest applies. None lowers a limit, so a figure below
   the local one is ignored. The library also ignores an allowance that can't apply.
@@ -38,8 +37,6 @@
   the bridge table, a body, and last a run with no limit.
 
 ### Remedies
-- A remedy is one slide or one shift that cures every excess. Only a plan combines steps, slides the fifth
-  wheel or unloads.
 - A transfer is rounded to the nearest pound, or to the even one on a tie. A support's axles share it
   evenly, with any odd pounds on the last of them.
 - Weights and spacings don't say what can move, so `judge` guesses one body, across the last gap between
@@ -51,8 +48,7 @@
   way, though never so far that it joins the group ahead.
 
 ### Plans
-- A plan is for a tractor and one trailer. Axle 1 steers, the tractor's others drive, and the rest are the
-  trailer's. The library takes them however they're grouped, and its slides may join or split groups.
+- The library takes a rig's axles however they're grouped, and a plan's slides may join or split groups.
 - A plan's steps come in this order, and any may be left out. Each starts from the last one's weights, and
   is rounded and shared like a remedy's transfer.
   1. Take off the first so many pieces. The trailer's axles lose the sum of weight times distance, over the
@@ -94,10 +90,10 @@
     pounds from 1 to 2147483647.
 - The station reports only the first argument that's at fault. So a bad weight or spacing is refused ahead of any
   line, however many digits it has, and even if the readings end with a spacing.
-- If that argument isn't a number, a permit line or a rig line, the station prints its usage and exits 2. So it does
-  for `tandem=40000`, for a number with a sign, such as `-20`, for a number that follows a line, and for readings
-  that don't end with a weight.
-- A refusal exits 2 with no verdict. On standard error it names the reading or quotes the line, and says in plain
-  words what's wrong, with no source file or type name. Weights and spacings play a part in refusing a line only
-  for a tractor that's too heavy or ends inside a group.
+- The station prints its usage and exits 2 if that argument isn't a number, a permit line or a rig line, as with
+  `tandem=40000` or `-20`. It does the same for a number that follows a line, and for readings that don't end with
+  a weight.
+- A refusal goes to standard error. It names the reading or quotes the line, in plain words with no source file or
+  type name. Weights and spacings play a part in refusing a line only for a tractor that's too heavy or ends inside
+  a group.
 - A plan's `predicted:` line has no kingpin distance, so that it can be given again without a rig.
