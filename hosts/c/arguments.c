@@ -1,6 +1,5 @@
 #include "arguments.h"
 #include <stdlib.h>
-#include <string.h>
 
 const char usage[] =
   "usage: station POUNDS [INCHES POUNDS]... [LIMIT[:COUNT|:FIRST-LAST]=POUNDS]...\n"
@@ -36,8 +35,11 @@ void free_submission(Submission *given) {
 
 // Each of the next four functions moves *text past what it has read, and returns false if that isn't there.
 static bool read_word(const char **text, const char *word) {
-  if (strncmp(*text, word, strlen(word)) != 0) return false;
-  *text += strlen(word);
+  const char *at = *text;
+  for (; *word; word++, at++) {
+    if (*at != *word) return false;
+  }
+  *text = at;
   return true;
 }
 
