@@ -119,8 +119,6 @@ pub proof fn add_a_body(
   require are_the_remedies(remedies, bodies[..done], truck, limits, permit)
   require are_the_best(more, bodies[done], truck, limits, permit)
   claim are_the_remedies(remedies + more, bodies[..done + 1], truck, limits, permit)
-
-  prove (remedies + more)[remedies.size..] == more
 }
 
 pub proof fn none_would_cure(
