@@ -236,15 +236,15 @@ calls are named `judge`, `judge_with_bodies` and `judge_with_rig`.
   been enough. A legal truck gets no plan.
 
 ## Where the proofs stop
-- The proofs take the caller's readings, tables, permit, bodies and rig as given. A kingpin distance isn't compared with the
-  spacings, so the library reads one in feet as inches. Any group row counts as a limit, however high, so a run
-  that it covers isn't refused for a missing bridge row.
+- The proofs take the caller's readings, tables, permit, bodies and rig as given. A kingpin distance isn't compared
+  with the spacings, so the library reads one in feet as inches. Any group row counts as a limit, however high, so a
+  run that it covers isn't refused for a missing bridge row.
 - The kingpin limit is the only law on length that's checked, and only when a rig gives it. So a remedy, or a plan
   made without it, may slide the trailer's axles back until the truck is overlength.
 - Nothing here compares the lever model with a real truck, or shows that a real truck can move what
   `judge` guesses that it can.
-- They're about the library. The station may leave out a remedy or a plan that the library finds.
-- They don't show that a call returns. Arguments' ranges and arithmetic overflow are checked at run time,
+- The proofs are about the library. The station may leave out a remedy or a plan that the library finds.
+- The proofs don't show that a call returns. Arguments' ranges and arithmetic overflow are checked at run time,
   and tested with the largest numbers.
 
 ## What's only tested
